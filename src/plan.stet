@@ -1,0 +1,78 @@
+// A reporting plan: how often the submersible sends each measurement. A plan is made with a budget,
+// and nothing outside this module can make it spend more.
+import ./catalog { Bits, Catalog, MeasurementId }
+
+pub type Interval = Int where 1 <= it <= 86_400_000  // In milliseconds, up to a day.
+pub type BitsPerSecond = Int where 0 <= it <= 1_000_000_000
+
+// Costs are in millionths of a bit per second, so that rounding them up wastes next to nothing.
+const units_per_bit = 1_000_000
+const ms_per_second = 1000
+
+// A measurement's one place in the plan. It isn't sent if it has no interval.
+pub data Slot { bits: Bits, interval: Interval? = none }
+
+fn Slot.cost(self) -> Int {
+  interval = @interval else return 0
+  (@bits * ms_per_second * units_per_bit).ceil_div(interval)
+}
+
+pub type Plan {
+  pub readonly budget: BitsPerSecond,
+  pub readonly slots: List<Slot>,  // One for each measurement, in the catalog's order.
+  spare: Size,
+}
+  claim @slots.sum(slot => slot.cost()) + @spare == @budget * units_per_bit
+
+// Returns a plan that sends nothing.
+pub fn Plan.new(catalog: Catalog, budget: BitsPerSecond) -> Plan {
+  slots = catalog.measurements.map(measurement => Slot { bits: measurement.bits })
+  Plan { budget, slots, spare: budget * units_per_bit }
+}
+
+pub fn Plan.interval(self, id: MeasurementId) -> Interval? { @slots[id].interval }
+
+// Whether the measurement is sent at least this often.
+pub fn Plan.meets(self, id: MeasurementId, interval: Interval) -> Bool {
+  @interval(id) is some(planned) and planned <= interval
+}
+
+// The most that a measurement can cost while the others stay as they are.
+fn Plan.room_for(self, id: MeasurementId) -> Int { @spare + @slots[id].cost() }
+
+// Sends the measurement at least this often if the budget allows, and otherwise changes nothing.
+pub fn Plan.try_to_meet(edit self, id: MeasurementId, interval: Interval) {
+  if @meets(id, interval) { return }
+  faster = Slot { ..@slots[id], interval }
+  @spare = Size.of(@room_for(id) - faster.cost()) else return
+  @slots[id] = faster
+}
+
+// Brings a measurement that's being sent as near to this interval as the budget allows.
+pub fn Plan.speed_up(edit self, id: MeasurementId, interval: Interval) {
+  require @interval(id) is not none
+
+  fastest = (@slots[id].bits * ms_per_second * units_per_bit).ceil_div(@room_for(id))
+  @try_to_meet(id, max(interval, fastest))
+}
+
+// The bits in the readings that fall due in so many milliseconds.
+pub spec fn bits_sent(slots: [Slot], ms: Int) -> Int {
+  slots.sum(slot => if slot.interval is some(interval) { slot.bits * (ms / interval) } else { 0 })
+}
+
+// The harm that a plan must never do, stated without its costs or their rounding: however long it
+// runs, it doesn't send more than its budget can carry in that time.
+pub proof fn never_overloads(plan: Plan, ms: Int) {
+  require ms >= 0
+  claim bits_sent(plan.slots, ms) * 1000 <= plan.budget * ms
+
+  costs_cover_bits(plan.slots, ms)
+}
+
+proof fn costs_cover_bits(slots: [Slot], ms: Int) {
+  require ms >= 0
+  claim bits_sent(slots, ms) * 1_000_000_000 <= slots.sum(slot => slot.cost()) * ms
+
+  if not slots.is_empty() { costs_cover_bits(slots[..slots.size - 1], ms) }
+}
