@@ -1,0 +1,58 @@
+import ./catalog
+
+const depth = 0
+const temp = 1
+const sonar = 2
+
+fn request(
+  id: MeasurementId,
+  desired: Interval,
+  slowest: Interval,
+  importance: Importance = :normal,
+) -> Request {
+  Request { measurement: id, desired, slowest, importance }
+}
+
+// The planned intervals of depth, temp and sonar, with 0 for one that isn't sent.
+fn intervals(budget: BitsPerSecond, requests: [Request]) -> List<Int> {
+  plan = build(catalog.parse("depth 100\ntemp 100\nsonar 1000"), budget, requests)
+  plan.slots.map(slot => slot.interval else 0)
+}
+
+test "with room to spare, a measurement goes at the fastest desired interval and no faster" {
+  requests = [request(depth, 2000, 9000), request(depth, 500, 9000), request(temp, 1000, 1000)]
+  expect intervals(1_000_000, requests) == [500, 1000, 0]
+}
+
+test "a measurement that ten people want is paid for once" {
+  expect intervals(100, List.filled(10, request(depth, 1000, 1000))) == [1000, 0, 0]
+}
+
+test "the less important request is slowed first, even if it's older" {
+  requests = [request(temp, 1000, 4000, :low), request(depth, 1000, 4000, :high)]
+  expect intervals(200, requests) == [1000, 1000, 0]
+  expect intervals(150, requests) == [1000, 2000, 0]
+  expect intervals(125, requests) == [1000, 4000, 0]
+}
+
+test "everyone is slowed before anyone is suspended, and the less important goes first" {
+  requests = [request(temp, 1000, 4000, :low), request(depth, 1000, 4000, :high)]
+  expect intervals(75, requests) == [2000, 4000, 0]
+  expect intervals(50, requests) == [4000, 4000, 0]
+  expect intervals(40, requests) == [2500, 0, 0]
+  expect intervals(24, requests) == [0, 0, 0]
+}
+
+test "among equals, the older request is admitted" {
+  expect intervals(100, [request(temp, 1000, 1000), request(depth, 1000, 1000)]) == [0, 1000, 0]
+}
+
+test "a request that can't fit doesn't keep out a cheaper one" {
+  requests = [request(sonar, 1000, 1000, :high), request(depth, 1000, 1000, :low)]
+  expect intervals(999, requests) == [1000, 0, 0]
+}
+
+test "nothing is spent on a suspended request" {
+  requests = [request(depth, 100, 100, :high), request(depth, 5000, 5000, :low)]
+  expect intervals(999, requests) == [5000, 0, 0]
+}
