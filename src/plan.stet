@@ -20,7 +20,7 @@ fn Slot.cost(self) -> Int {
 pub type Plan {
   pub readonly budget: BitsPerSecond,
   pub readonly slots: List<Slot>,  // One for each measurement, in the catalog's order.
-  spare: Size,
+  pub readonly spare: Size,        // The part of the budget that's unspent, as a cost.
 }
   claim @slots.sum(slot => slot.cost()) + @spare == @budget * units_per_bit
 
@@ -37,15 +37,19 @@ pub fn Plan.meets(self, id: MeasurementId, interval: Interval) -> Bool {
   @interval(id) is some(planned) and planned <= interval
 }
 
+// How much more the plan would cost if it sent the measurement at least this often.
+pub fn Plan.cost_to_meet(self, id: MeasurementId, interval: Interval) -> Int {
+  if @meets(id, interval) { 0 } else { Slot { ..@slots[id], interval }.cost() - @slots[id].cost() }
+}
+
 // The most that a measurement can cost while the others stay as they are.
 fn Plan.room_for(self, id: MeasurementId) -> Int { @spare + @slots[id].cost() }
 
 // Sends the measurement at least this often if the budget allows, and otherwise changes nothing.
 pub fn Plan.try_to_meet(edit self, id: MeasurementId, interval: Interval) {
   if @meets(id, interval) { return }
-  faster = Slot { ..@slots[id], interval }
-  @spare = Size.of(@room_for(id) - faster.cost()) else return
-  @slots[id] = faster
+  @spare = Size.of(@spare - @cost_to_meet(id, interval)) else return
+  @slots[id].interval = interval
 }
 
 // Brings a measurement that's being sent as near to this interval as the budget allows.

@@ -56,3 +56,26 @@ test "nothing is spent on a suspended request" {
   requests = [request(depth, 100, 100, :high), request(depth, 5000, 5000, :low)]
   expect intervals(999, requests) == [5000, 0, 0]
 }
+
+test "equally important requests are slowed by the same factor" {
+  requests = [request(depth, 500, 60_000), request(temp, 1000, 60_000)]
+  expect intervals(150, requests) == [1000, 2000, 0]
+  expect intervals(30, requests) == [5000, 10_000, 0]
+}
+
+test "one that has reached its slowest interval leaves the rest of the slowing to the others" {
+  expect intervals(100, [request(depth, 1000, 1250), request(temp, 1000, 9000)]) == [1250, 5000, 0]
+}
+
+test "a measurement's popularity doesn't slow the others" {
+  requests = List.filled(10, request(depth, 1000, 9000)) + [request(temp, 1000, 9000)]
+  expect intervals(100, requests) == [2000, 2000, 0]
+}
+
+test "the extremes of the ranges can be planned together" {
+  requests = [request(depth, 1, 86_400_000), request(sonar, 86_400_000, 86_400_000)]
+
+  // Sonar's 0.01157407 bit/s is rounded up to 0.011575, and depth gets the other 0.988425.
+  expect intervals(1, requests) == [101_172, 0, 86_400_000]
+  expect intervals(1_000_000_000, requests) == [1, 0, 86_400_000]
+}
