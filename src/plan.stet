@@ -13,6 +13,10 @@ const ms_per_second = 1000
 pub data Slot { bits: Bits, interval: Interval? = none }
 
 fn Slot.cost(self) -> Int {
+  // It's the exact rate, rounded up.
+  claim result >= 0
+  claim if @interval is some(ms) { (result - 1) * ms < @bits * 1_000_000_000 <= result * ms }
+
   interval = @interval else return 0
   (@bits * ms_per_second * units_per_bit).ceil_div(interval)
 }
@@ -47,7 +51,16 @@ fn Plan.room_for(self, id: MeasurementId) -> Int { @spare + @slots[id].cost() }
 
 // Sends the measurement at least this often if the budget allows, and otherwise changes nothing.
 pub fn Plan.try_to_meet(edit self, id: MeasurementId, interval: Interval) {
+  claim @builds_on(old self)
+  claim @meets(id, interval) or @has_no_room(id, interval)
+  claim @interval(id) == (old self).interval(id) or @interval(id) == interval
+  claim every other in 0..@slots.size { other == id or @slots[other] == (old @slots)[other] }
+
   if @meets(id, interval) { return }
+  if @interval(id) is some(planned) {
+    proof faster_costs_more(@slots[id].bits, interval, planned)
+  }
+
   @spare = Size.of(@spare - @cost_to_meet(id, interval)) else return
   @slots[id].interval = interval
 }
@@ -55,9 +68,41 @@ pub fn Plan.try_to_meet(edit self, id: MeasurementId, interval: Interval) {
 // Brings a measurement that's being sent as near to this interval as the budget allows.
 pub fn Plan.speed_up(edit self, id: MeasurementId, interval: Interval) {
   require @interval(id) is not none
+  claim @builds_on(old self)
+  claim @interval(id) == (old self).interval(id) or (@interval(id) is some(now) and now >= interval)
+  claim every other in 0..@slots.size { other == id or @slots[other] == (old @slots)[other] }
 
   fastest = (@slots[id].bits * ms_per_second * units_per_bit).ceil_div(@room_for(id))
   @try_to_meet(id, max(interval, fastest))
+}
+
+// Whether sending the measurement at this interval would cost more than the others leave for it.
+pub spec fn Plan.has_no_room(self, id: MeasurementId, interval: Interval) -> Bool {
+  Slot { bits: @slots[id].bits, interval }.cost() > @room_for(id)
+}
+
+// This plan is an earlier one with more of its budget spent, and nothing slowed.
+pub spec fn Plan.builds_on(self, earlier: Plan) -> Bool {
+  @budget == earlier.budget and @slots.size == earlier.slots.size and every id in 0..@slots.size {
+    @slots[id].bits == earlier.slots[id].bits
+      and @room_for(id) <= earlier.room_for(id)
+      and if earlier.interval(id) is some(interval) { @meets(id, interval) }
+  }
+}
+
+// What had no room in a plan isn't met by one that builds on it.
+pub proof fn stays_unmet(plan: Plan, earlier: Plan, id: MeasurementId, interval: Interval) {
+  require plan.builds_on(earlier), id < plan.slots.size
+  claim if earlier.has_no_room(id, interval) { not plan.meets(id, interval) }
+
+  if plan.interval(id) is some(planned) and planned <= interval {
+    faster_costs_more(plan.slots[id].bits, planned, interval)
+  }
+}
+
+proof fn faster_costs_more(bits: Bits, faster: Interval, slower: Interval) {
+  require faster <= slower
+  claim Slot { bits, interval: faster }.cost() >= Slot { bits, interval: slower }.cost()
 }
 
 // The bits in the readings that fall due in so many milliseconds.

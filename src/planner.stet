@@ -1,7 +1,7 @@
 // Merges requests into one plan. It first admits all that it can at their slowest intervals, and
 // then spends what's left on speeding them up, the most important first.
 import ./catalog { Catalog, MeasurementId }
-import ./plan { BitsPerSecond, Interval, Plan }
+import ./plan { BitsPerSecond, Interval, Plan, stays_unmet }
 
 pub type Importance = high | normal | low
 
@@ -17,11 +17,32 @@ pub fn Request.is_served_by(self, plan: Plan) -> Bool { plan.meets(@measurement,
 
 // `requests` has the oldest first, which settles ties.
 pub fn build(catalog: Catalog, budget: BitsPerSecond, requests: [Request]) -> Plan {
+  proved require every request in requests { request.measurement < catalog.measurements.size }
+  claim result.budget == budget and is_priced_by(result, catalog)
+
+  // Speeding up neither suspends a request nor serves one that wasn't admitted.
+  claim every request in requests {
+    request.is_served_by(result) == request.is_served_by(admit(catalog, budget, requests))
+  }
+
+  // A measurement is only sent for a request that's served, and no faster than it desires.
+  claim is_wanted(result, requests)
+
   var plan = admit(catalog, budget, requests)
+  spec admitted = plan
   for importance in Importance.all {
-    peers =
-      requests.filter(request => request.importance == importance and request.is_served_by(plan))
-    speed_up(edit plan, peers)
+    invariant plan.builds_on(admitted) and is_wanted(plan, requests)
+
+    // If equally important requests can't all have their desired intervals, they're slowed by the
+    // same factor. What that factor's rounding leaves over goes to the oldest.
+    speed_up(edit plan, requests, importance, least_slowdown(plan, requests, importance))
+    speed_up(edit plan, requests, importance, no_slowdown)
+  }
+
+  prove every request in requests {
+    request.is_served_by(plan) == request.is_served_by(admitted)
+  } by {
+    stays_unmet(plan, admitted, request.measurement, request.slowest)
   }
 
   plan
@@ -29,25 +50,39 @@ pub fn build(catalog: Catalog, budget: BitsPerSecond, requests: [Request]) -> Pl
 
 // Returns a plan that serves each request that fits, in order of importance, as slowly as it may.
 fn admit(catalog: Catalog, budget: BitsPerSecond, requests: [Request]) -> Plan {
+  proved require every request in requests { request.measurement < catalog.measurements.size }
+  claim result.budget == budget and is_priced_by(result, catalog)
+
+  // A request is only left out if there's no room for it with everything at its slowest.
+  claim every request in requests { is_settled(request, result) }
+  claim is_at_slowest(result, requests)
+
   var plan = Plan(catalog, budget)
-  for importance in Importance.all {
-    for request in requests {
-      if request.importance == importance { plan.try_to_meet(request.measurement, request.slowest) }
-    }
+  ranked = requests.sorted_by(request => Int(request.importance))
+  for at, request in ranked {
+    invariant plan.budget == budget and is_priced_by(plan, catalog)
+    invariant every done in ranked[..at] { is_settled(done, plan) }
+    invariant is_at_slowest(plan, requests)
+
+    plan.try_to_meet(request.measurement, request.slowest)
   }
 
   plan
 }
 
-// Speeds up equally important requests. If they can't all have their desired intervals, they're
-// slowed by the same factor, and what its rounding leaves over goes to the oldest.
-fn speed_up(edit plan: Plan, peers: [Request]) {
-  slowdown = least_slowdown(plan, peers)
-  for request in peers {
-    plan.speed_up(request.measurement, request.slowed_by(slowdown))
-  }
+// Brings the served requests of one importance toward their desired intervals times `slowdown`.
+fn speed_up(edit plan: Plan, requests: [Request], importance: Importance, slowdown: Slowdown) {
+  proved require every request in requests { request.measurement < plan.slots.size }
+  proved require is_wanted(plan, requests)
+  claim plan.builds_on(old plan) and is_wanted(plan, requests)
 
-  for request in peers { plan.speed_up(request.measurement, request.desired) }
+  for request in requests {
+    invariant plan.builds_on(old plan) and is_wanted(plan, requests)
+
+    if request.importance == importance and request.is_served_by(plan) {
+      plan.speed_up(request.measurement, request.slowed_by(slowdown))
+    }
+  }
 }
 
 // A factor on desired intervals, in thousandths. The largest turns a millisecond into a day.
@@ -56,12 +91,16 @@ const no_slowdown = 1000
 const max_slowdown = 86_400_000 * no_slowdown
 
 fn Request.slowed_by(self, slowdown: Slowdown) -> Interval {
+  claim @desired <= result <= @slowest
+
   min((@desired * slowdown).ceil_div(no_slowdown), @slowest)
 }
 
-// Finds the least slowdown at which all of `peers` fit. The largest always does, since the plan
-// already meets their slowest intervals.
-fn least_slowdown(plan: Plan, peers: [Request]) -> Slowdown {
+// Finds the least slowdown at which the served requests of one importance all fit. The largest
+// always does, since the plan already meets their slowest intervals.
+fn least_slowdown(plan: Plan, requests: [Request], importance: Importance) -> Slowdown {
+  peers =
+    requests.filter(request => request.importance == importance and request.is_served_by(plan))
   leaders = most_eager(peers)
   var low: Slowdown = no_slowdown, high: Slowdown = max_slowdown
   while low < high {
@@ -83,4 +122,32 @@ fn most_eager(requests: [Request]) -> List<Request> {
   }
 
   leaders.values()
+}
+
+// The plan has one slot for each measurement, at the catalog's size.
+pub spec fn is_priced_by(plan: Plan, catalog: Catalog) -> Bool {
+  plan.slots.size == catalog.measurements.size
+    and every id, slot in plan.slots { slot.bits == catalog.measurements[id].bits }
+}
+
+spec fn is_settled(request: Request, plan: Plan) -> Bool {
+  request.is_served_by(plan) or plan.has_no_room(request.measurement, request.slowest)
+}
+
+spec fn is_at_slowest(plan: Plan, requests: [Request]) -> Bool {
+  every id in 0..plan.slots.size {
+    if plan.interval(id) is some(interval) {
+      any request in requests { request.measurement == id and request.slowest == interval }
+    }
+  }
+}
+
+spec fn is_wanted(plan: Plan, requests: [Request]) -> Bool {
+  every id in 0..plan.slots.size {
+    if plan.interval(id) is some(interval) {
+      any request in requests {
+        request.measurement == id and request.desired <= interval <= request.slowest
+      }
+    }
+  }
 }
