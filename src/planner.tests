@@ -79,3 +79,82 @@ test "the extremes of the ranges can be planned together" {
   expect intervals(1, requests) == [101_172, 0, 86_400_000]
   expect intervals(1_000_000_000, requests) == [1, 0, 86_400_000]
 }
+
+// A slow model of the rules in README.md. It tries each slowdown and each millisecond in turn, and
+// adds up the whole plan every time. An interval of 0 means that a measurement isn't sent.
+type Model { budget: Int, intervals: [Int; 3] = [0; 3] }
+
+const model_bits = [1, 2, 5]
+
+fn Model.fits(self) -> Bool {
+  var millionths = 0
+  for id, interval in @intervals {
+    if interval > 0 {
+      millionths += (model_bits[id] * 1_000_000_000 + interval - 1) / interval
+    }
+  }
+
+  millionths <= @budget * 1_000_000
+}
+
+fn Model.with_at_least(self, id: Int, interval: Int) -> Model {
+  var next = self
+  if @intervals[id] == 0 or interval < @intervals[id] { next.intervals[id] = interval }
+  next
+}
+
+fn model_intervals(budget: Int, requests: [Request]) -> List<Int> {
+  var model = Model { budget }, admitted = List<Request>()
+  for importance in [Importance.high, Importance.normal, Importance.low] {
+    for wish in requests.filter(wish => wish.importance == importance) {
+      next = model.with_at_least(wish.measurement, wish.slowest)
+      if not next.fits() { continue }
+      model = next
+      admitted.push(wish)
+    }
+  }
+
+  for importance in [Importance.high, Importance.normal, Importance.low] {
+    peers = admitted.filter(wish => wish.importance == importance)
+    for thousandths in 1000..=20_000 {
+      var next = model
+      for wish in peers {
+        next = next.with_at_least(wish.measurement, (wish.desired * thousandths + 999) / 1000)
+      }
+
+      if not next.fits() { continue }
+      model = next
+      break
+    }
+
+    for wish in peers {
+      while model.intervals[wish.measurement] > wish.desired {
+        next = model.with_at_least(wish.measurement, model.intervals[wish.measurement] - 1)
+        if not next.fits() { break }
+        model = next
+      }
+    }
+  }
+
+  copy model.intervals[..]
+}
+
+// Few measurements and short intervals, so that requests overlap and tie.
+type SmallId = Int where 0 <= it <= 2
+type SmallInterval = Int where 1 <= it <= 20
+type SmallBudget = Int where 0 <= it <= 3000
+type SmallRequests = List<(SmallId, SmallInterval, SmallInterval, Importance)> where it.size <= 12
+
+test "the planner agrees with the model" (budget: SmallBudget, drawn: SmallRequests) {
+  requests = drawn.map(((id, a, b, importance)) => request(id, min(a, b), max(a, b), importance))
+  plan = build(catalog.parse("a 1\nb 2\nc 5"), budget, requests)
+  expect plan.slots.map(slot => slot.interval else 0) == model_intervals(budget, requests)
+}
+
+test "repeating other people's requests never changes the plan" (
+  budget: SmallBudget,
+  drawn: SmallRequests,
+) {
+  requests = drawn.map(((id, a, b, importance)) => request(id, min(a, b), max(a, b), importance))
+  expect intervals(budget * 100, requests + requests) == intervals(budget * 100, requests)
+}
