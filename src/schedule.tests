@@ -1,0 +1,60 @@
+import ./catalog
+import ./planner { Importance }
+
+const ann = ScientistId(1)
+const bo = ScientistId(2)
+const depth = 0
+const temp = 1
+
+// The crew has 1000 bit/s, and a reading each second takes 100.
+fn schedule_at(capacity: BitsPerSecond?) -> Schedule {
+  var schedule = Schedule(catalog.parse("depth 100\ntemp 100"), 1000)
+  _ = schedule.set_capacity(capacity)
+  schedule
+}
+
+fn request(id: MeasurementId, slowest: Interval, importance: Importance = :normal) -> Request {
+  Request { measurement: id, desired: 1000, slowest, importance }
+}
+
+fn notice(scientist: ScientistId, measurement: MeasurementId, status: Status) -> Notice {
+  Notice { scientist, measurement, status }
+}
+
+test "a scientist hears of each change to their status, and of nothing else" {
+  var schedule = schedule_at(none)
+  expect schedule.subscribe(ann, request(depth, 2000)) == [notice(ann, depth, :suspended(:no_link))]
+  expect schedule.set_capacity(1100) == [notice(ann, depth, :active(1000))]
+  expect schedule.set_capacity(5000) == []
+  expect schedule.set_capacity(1050) == [notice(ann, depth, :active(2000))]
+  expect schedule.set_capacity(1049) == [notice(ann, depth, :suspended(:no_room))]
+  expect schedule.set_capacity(500) == []
+}
+
+test "a more important request displaces another until it's withdrawn" {
+  var schedule = schedule_at(1100)
+  _ = schedule.subscribe(ann, request(depth, 1000))
+  expect schedule.subscribe(bo, request(temp, 1000, :high))
+    == [notice(ann, depth, :suspended(:no_room)), notice(bo, temp, :active(1000))]
+  expect schedule.unsubscribe(bo, temp) == [notice(ann, depth, :active(1000))]
+}
+
+test "subscribing again replaces the request, and keeps its place in line" {
+  var schedule = schedule_at(1100)
+  _ = schedule.subscribe(ann, request(depth, 1500))
+  _ = schedule.subscribe(bo, request(temp, 1000))
+  expect schedule.subscribe(ann, request(depth, 1000)) == [notice(ann, depth, :active(1000))]
+  expect schedule.subscriptions.size == 2
+}
+
+test "a scientist only withdraws their own subscriptions" {
+  var schedule = schedule_at(2000)
+  for scientist in [ann, bo] {
+    for id in [depth, temp] { _ = schedule.subscribe(scientist, request(id, 1000)) }
+  }
+
+  expect schedule.unsubscribe(ann, depth) == []
+  expect schedule.subscriptions.size == 3
+  expect schedule.unsubscribe_all(bo) == []
+  expect schedule.plan.slots.map(slot => slot.interval else 0) == [0, 1000]
+}
