@@ -1,10 +1,12 @@
-// Handles one connection: it reads each line, and sends the reply.
+// The start and the end of a connection. Its first line says whether it's the gateway's.
 import net
+import shared_state
 import tasks
+import server/config
 import server/listener
-import ./catalog { Catalog }
-
-const max_line_size = 4096
+import ./broker { Shared }
+import ./gateway
+import ./protocol { Refusal }
 
 pub const options: listener.Options = listener.Options {
   shutdown_timeout: 4s,
@@ -12,23 +14,34 @@ pub const options: listener.Options = listener.Options {
   limits: tasks.Limits { cpu: :per_slice(10s), memory: 16 << 20 },
 }
 
-pub fn handle_connection(edit connection: listener.Connection, catalog: Catalog) {
+// A refusal that gets this far closes the connection.
+pub fn handle_connection(edit connection: listener.Connection, tokens: config.Tokens) {
+  serve(edit connection, tokens) catch Refusal(refusal) {
+    connection.send(protocol.error_line(refusal))
+  }
+}
+
+fn serve(edit connection: listener.Connection, tokens: config.Tokens) {
   loop {
     connection.mark_idle()
-
-    // A line that isn't a command closes the connection, since it may be some other protocol.
-    if connection.read_line(max_line_size) != "list" { return connection.send("error bad-line\n") }
-    entries = catalog.measurements.map(measurement => " {measurement.name}={measurement.bits}")
-    connection.send("measurements{entries.join("")}\n")
+    match protocol.split(connection.read_line(protocol.max_line_size)) {
+      ["gateway", token, capacity] => gateway.serve(edit connection, token, capacity, tokens)
+      ["list"] => connection.send(
+        shared_state.read(Shared, state => protocol.catalog_line(state.schedule.catalog.value))
+      )
+      else => fail Refusal.bad_line
+    }
   }
 }
 
 // The listener calls this whenever a connection ends, unless handle_connection returned normally.
 pub fn send_goodbye(socket: net.Conn, reason: listener.EndReason) {
-  match reason {
-    :full => _ = Net.write(socket, "error full\n")
-    :idle => _ = Net.write(socket, "error idle\n")
-    :too_long => _ = Net.write(socket, "error line-too-long\n")
-    :draining | :stopped(_) | :closed | :aborted => {}
+  refusal: Refusal = match reason {
+    :full => :full
+    :idle => :idle
+    :too_long => :line_too_long
+    :draining | :stopped(_) | :closed | :aborted => return
   }
+
+  _ = Net.write(socket, protocol.error_line(refusal))
 }

@@ -13,6 +13,14 @@ refused() {
   grep -q -- "$words" errors
 }
 
+printf 'depth 32\n' >catalog.txt
 printf 'depth 32\ndepth 16\n' >repeated.txt
-refused 'line 2 repeats a name' --catalog repeated.txt
-refused "can't use the catalog" --catalog missing.txt
+
+unset GATEWAY_TOKENS
+refused GATEWAY_TOKENS --catalog catalog.txt --crew-reserve 1000
+
+export GATEWAY_TOKENS=ship:0123456789abcdef0123456789abcdef
+refused --crew-reserve --catalog catalog.txt
+refused --crew-reserve --catalog catalog.txt --crew-reserve=-1
+refused 'line 2 repeats a name' --catalog repeated.txt --crew-reserve 1000
+refused "can't use the catalog" --catalog missing.txt --crew-reserve 1000

@@ -1,0 +1,48 @@
+// The link gateway's connection. It states the capacity, and is sent plans.
+import shared_state
+import server/auth_throttle
+import server/config
+import server/listener
+import ./broker { GatewayId, Shared }
+import ./protocol { Refusal }
+
+// However the connection ends, its session is dropped, and the link then counts as down.
+unique type Session { id: GatewayId } cleanup disconnect(id)
+
+fn disconnect(id: GatewayId) {
+  shared_state.change(Shared, (state, tx) => state.disconnect_gateway(edit tx, id))
+}
+
+// Serves a connection whose first line was `gateway TOKEN CAPACITY`.
+pub fn serve(edit connection: listener.Connection, token: Str, stated: Str, tokens: config.Tokens) {
+  match auth_throttle.verify_token_text(connection.socket, token, tokens) {
+    :valid(name) => Log.line("gateway {name} signed in")
+    :invalid => fail Refusal.bad_token
+    :try_later => fail Refusal.try_later
+  }
+
+  capacity = protocol.parse_capacity(stated)
+  session = Session {
+    id: shared_state.change(Shared, (state, tx) => state.connect_gateway(edit tx, capacity)),
+  }
+
+  // The listener's idle timeout stays on, so a gateway that hangs is treated as a lost link.
+  loop {
+    if shared_state.change(Shared, (state, _) => state.take_plan(session.id)) is some(plan) {
+      connection.send(plan)
+      connection.flush()  // A plan mustn't wait behind a backlog of input.
+    }
+
+    connection.mark_idle()
+    line = connection.read_line_or(
+      protocol.max_line_size,
+      broker.gateway_news,
+      () => shared_state.read(Shared, state => state.has_gateway_news(session.id)),
+    ) else continue
+
+    match protocol.parse_gateway_command(protocol.split(line)) {
+      :capacity(latest) =>
+        shared_state.change(Shared, (state, tx) => state.set_capacity(edit tx, session.id, latest))
+    }
+  }
+}
