@@ -1,13 +1,21 @@
 // The state that all connections share: the schedule, and what each connection has yet to be sent.
 // Only a connection's own task writes to its socket, so a slow one delays nobody else.
-import shared_state { SharedState, Tx }
+import shared_state { SharedState, Table, Tx, Visitor }
 import tasks
-import ./catalog { Catalog }
+import ./catalog { Catalog, MeasurementId }
 import ./plan { BitsPerSecond }
+import ./planner { Request }
 import ./protocol { Refusal }
-import ./schedule { Notice, Schedule }
+import ./schedule { Notice, Schedule, ScientistId }
+
+const max_scientists = 200
+const max_subscriptions_each = 100
+const max_outbox_size = 256 << 10
 
 pub const gateway_news = tasks.Notify.new()
+const scientist_news = tasks.Notify.new()
+
+pub fn news_for(id: ScientistId) -> tasks.Notify { scientist_news.derive(Int(id)) }
 
 pub shared port Shared = SharedState<Broker>
 
@@ -16,14 +24,79 @@ pub type GatewayId = distinct Int
 // The gateway has no queue of plans. It's only ever sent the current one.
 data Gateway { id: GatewayId, is_plan_due: Bool = true }
 
+// Once a line doesn't fit, nothing more is added and the connection ends. So a scientist never
+// carries on after missing a notice.
+pub data Outbox { text: Text = "", has_overflowed: Bool = false }
+
+data Scientist { outbox: Outbox = Outbox {} }
+
 pub type Broker {
   pub readonly schedule: Frozen<Schedule>,  // Frozen, so that other changes don't copy it.
   gateway: Gateway? = none,
+  scientists: Table<ScientistId, Scientist> = Table(),
   last_id: Int = 0,
 }
 
+fn Broker.visit_tables(edit self, edit visitor: Visitor) { @scientists.visit(edit visitor) }
+
 pub fn new(catalog: Catalog, crew_reserve: BitsPerSecond) -> SharedState<Broker> {
-  shared_state.new(Broker { schedule: Frozen.of(Schedule(catalog, crew_reserve)) })
+  schedule = Frozen.of(Schedule(catalog, crew_reserve))
+  shared_state.new(Broker { schedule }, Broker.visit_tables)
+}
+
+pub fn Broker.join(edit self) -> ScientistId {
+  if @scientists.size() >= max_scientists { fail Refusal.full }
+  @last_id += 1
+  id = ScientistId(@last_id)
+  @scientists.put(id, Scientist {})
+  id
+}
+
+pub fn Broker.leave(edit self, edit tx: Tx, id: ScientistId) {
+  if @subscription_count(id) > 0 {
+    @reschedule(edit tx, schedule => schedule.unsubscribe_all(id))
+  }
+
+  @scientists.remove(id)
+}
+
+pub fn Broker.list(edit self, edit tx: Tx, id: ScientistId) {
+  @tell(edit tx, id, protocol.catalog_line(@schedule.catalog.value))
+}
+
+pub fn Broker.subscribe(edit self, edit tx: Tx, id: ScientistId, request: Request) {
+  is_new = @schedule.find(id, request.measurement) is none
+  if is_new and @subscription_count(id) >= max_subscriptions_each {
+    fail Refusal.too_many_subscriptions
+  }
+
+  @tell(edit tx, id, "ok\n")
+  @reschedule(edit tx, schedule => schedule.subscribe(id, request))
+}
+
+pub fn Broker.unsubscribe(edit self, edit tx: Tx, id: ScientistId, measurement: MeasurementId) {
+  if @schedule.find(id, measurement) is none { fail Refusal.not_subscribed }
+  @tell(edit tx, id, "ok\n")
+  @reschedule(edit tx, schedule => schedule.unsubscribe(id, measurement))
+}
+
+pub fn Broker.take_outbox(edit self, id: ScientistId) -> Outbox {
+  edit outbox = @scientists.at_to_edit(id).outbox
+  Outbox { text: replace(edit outbox.text, ""), has_overflowed: outbox.has_overflowed }
+}
+
+pub fn Broker.has_news_for(self, id: ScientistId) -> Bool { @scientists.at(id).outbox != Outbox {} }
+
+fn Broker.subscription_count(self, id: ScientistId) -> Int {
+  @schedule.subscriptions.count(each => each.scientist == id)
+}
+
+fn Broker.tell(edit self, edit tx: Tx, id: ScientistId, line: Str) {
+  if @scientists.at(id).outbox.has_overflowed { return }
+  edit outbox = @scientists.at_to_edit(id).outbox
+  outbox.has_overflowed = outbox.text.size + line.size > max_outbox_size
+  if not outbox.has_overflowed { outbox.text.add(line) }
+  tx.wake_all(news_for(id))
 }
 
 // A new gateway replaces the old one, whose connection may be dead without our knowing.
@@ -71,7 +144,10 @@ fn Broker.mark_plan_due(edit self, edit tx: Tx) {
 // Every change to the schedule goes through here, so that everyone who's affected hears of it.
 fn Broker.reschedule(edit self, edit tx: Tx, change: fn(edit Schedule) -> List<Notice>) {
   var next = copy @schedule.value
-  _ = change(edit next)
+  for notice in change(edit next) {
+    @tell(edit tx, notice.scientist, protocol.notice_line(notice, next.catalog.value))
+  }
+
   if next.plan.slots != @schedule.plan.slots { @mark_plan_due(edit tx) }
   @schedule = Frozen.of(next)
 }

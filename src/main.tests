@@ -1,4 +1,5 @@
 // These tests run the real main on a simulated network and clock.
+import tasks
 import server/scenarios { checkpoint, close, send_sigterm, wait, write_bytes }
 
 const token = "0123456789abcdef0123456789abcdef"
@@ -54,7 +55,8 @@ test "a line that isn't a command, or is too long, closes the connection" with s
 
 test "a shutdown doesn't wait for idle clients" with scenarios {
   with_broker(() => {
-    _ = send("ann", "list\n")
+    _ = connect_gateway(2000)
+    _ = send("ann", "subscribe depth 1000 1000\n")
     since = checkpoint()
     send_sigterm()
     expect since.exit_codes() == [0]
@@ -105,5 +107,85 @@ test "a gateway that's silent for a minute is dropped" with scenarios {
     expect send("link", "capacity 2000\n") == "plan 2000\n"
     wait(61s)
     expect send_last("link", "") == "error idle\n"
+  })
+}
+
+test "overlapping subscriptions are merged, and end with their connections" with scenarios {
+  with_broker(() => {
+    _ = connect_gateway(1100)
+    expect send("ann", "subscribe depth 3000 9000\n") == "ok\nactive depth 3000\n"
+    expect receive("link") == "plan 1100 depth=3000\n"
+    expect send("bo", "subscribe depth 1000 1000\n") == "ok\nactive depth 1000\n"
+    expect receive("link") == "plan 1100 depth=1000\n"
+    expect send("cy", "subscribe depth 1000 1000\n") == "ok\nactive depth 1000\n"
+    expect send("cy", "unsubscribe depth\n") == "ok\n"
+    expect receive("link") == ""
+
+    close("bo")
+    expect receive("link") == "plan 1100 depth=3000\n"
+    expect receive("ann") == ""
+  })
+}
+
+test "as the link fades, the less important is slowed and then suspended" with scenarios {
+  with_broker(() => {
+    _ = connect_gateway(1200)
+    _ = send("ann", "subscribe temp 1000 4000 low\n")
+    _ = send("bo", "subscribe depth 1000 4000 high\n")
+    _ = receive("link")
+
+    expect send("link", "capacity 1150\n") == "plan 1150 depth=1000 temp=2000\n"
+    expect (receive("ann"), receive("bo")) == ("active temp 2000\n", "")
+    expect send("link", "capacity 1040\n") == "plan 1040 depth=2500\n"
+    expect (receive("ann"), receive("bo")) == ("suspended temp no-room\n", "active depth 2500\n")
+    expect send("link", "capacity 1000\n") == "plan 1000\n"
+    expect (receive("ann"), receive("bo")) == ("", "suspended depth no-room\n")
+    expect send("link", "capacity 1200\n") == "plan 1200 depth=1000 temp=1000\n"
+    expect (receive("ann"), receive("bo")) == ("active temp 1000\n", "active depth 1000\n")
+  })
+}
+
+test "subscriptions wait for a gateway, and outlast it" with scenarios {
+  with_broker(() => {
+    expect send("ann", "subscribe depth 1000 1000\n") == "ok\nsuspended depth no-link\n"
+    wait(5m)
+    expect connect_gateway(2000) == "plan 2000 depth=1000\n"
+    expect receive("ann") == "active depth 1000\n"
+    expect connect_gateway(2000, "spare") == "plan 2000 depth=1000\n"
+    expect receive("ann") == ""
+    close("spare")
+    expect receive("ann") == "suspended depth no-link\n"
+  })
+}
+
+test "a refused command changes nothing, and the connection stays open" with scenarios {
+  with_broker(() => {
+    _ = connect_gateway(2000)
+    _ = send("ann", "subscribe depth 1000 1000\n")
+    _ = receive("link")
+    expect send("ann", "subscribe oxygen 1 1\n") == "error unknown-measurement\n"
+    for intervals in ["0 5", "5 4", "1s 2s", "-1 5", "1 86400001", "1 99999999999999999999"] {
+      expect send("ann", "subscribe depth {intervals}\n") == "error bad-interval\n"
+    }
+
+    expect send("ann", "subscribe depth 1 1 urgent\n") == "error bad-importance\n"
+    expect send("ann", "\nunsubscribe temp\n") == "error not-subscribed\n"
+    expect send("bo", "unsubscribe depth\n") == "error not-subscribed\n"
+    expect receive("link") == ""
+  })
+}
+
+test "when three race for room for one, one gets it and the others are told" with scenarios {
+  names = ["depth", "temp", "sonar"]
+  with_broker(() => {
+    _ = connect_gateway(1100)
+    replies = simulate(only: [], () => tasks.map(names, name => {
+      interval = if name == "sonar" { 10_000 } else { 1000 }
+      send(name, "subscribe {name} {interval} {interval}\n")
+    }))
+
+    [winner] = replies.filter_map(reply => reply.strip_prefix("ok\nactive ")) else panic("not one")
+    expect replies.count(reply => reply.ends_with(" no-room\n")) == 2
+    expect receive("link") == "plan 1100 {winner.replace(" ", "=")}"
   })
 }

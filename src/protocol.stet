@@ -1,19 +1,29 @@
 // The lines that cross the wire, which README.md describes.
-import ./catalog { Catalog }
-import ./plan { BitsPerSecond }
-import ./schedule { Schedule }
+import ./catalog { Catalog, MeasurementId }
+import ./plan { BitsPerSecond, Interval }
+import ./planner { Importance, Request }
+import ./schedule { Notice, Schedule }
 
 pub const max_line_size = 4096
 
-pub type Refusal =
-  | bad_line
-  | line_too_long
-  | bad_token
-  | try_later
-  | bad_capacity
-  | replaced
-  | full
-  | idle
+// A final refusal closes the connection. A line that isn't a command is one, since the client may
+// be speaking some other protocol.
+pub table Refusal        | is_final: Bool {
+  unknown_measurement    | false
+  bad_interval           | false
+  bad_importance         | false
+  not_subscribed         | false
+  too_many_subscriptions | false
+  bad_line               | true
+  line_too_long          | true
+  bad_token              | true
+  try_later              | true
+  bad_capacity           | true
+  replaced               | true
+  full                   | true
+  idle                   | true
+  too_slow               | true
+}
 
 pub fn error_line(refusal: Refusal) -> Text { "error {refusal.name.replace("_", "-")}\n" }
 
@@ -22,6 +32,42 @@ pub fn error_line(refusal: Refusal) -> Text { "error {refusal.name.replace("_", 
 pub fn split(line: [u8]) -> List<Text> {
   if not line.all(byte => byte is ' '..='~' | '\t') { fail Refusal.bad_line }
   line.words().map(word => word.utf8_lossy())
+}
+
+pub type ScientistCommand = list | subscribe(Request) | unsubscribe(MeasurementId)
+
+pub fn parse_scientist_command(words: [Text], catalog: Catalog) -> ScientistCommand {
+  match words {
+    ["list"] => :list
+    ["subscribe", name, desired, slowest] =>
+      :subscribe(parse_request(parse_name(name, catalog), desired, slowest, "normal"))
+    ["subscribe", name, desired, slowest, importance] =>
+      :subscribe(parse_request(parse_name(name, catalog), desired, slowest, importance))
+    ["unsubscribe", name] => :unsubscribe(parse_name(name, catalog))
+    else => fail Refusal.bad_line
+  }
+}
+
+fn parse_name(word: Str, catalog: Catalog) -> MeasurementId {
+  catalog.find(word) else fail Refusal.unknown_measurement
+}
+
+fn parse_request(
+  measurement: MeasurementId,
+  desired_word: Str,
+  slowest_word: Str,
+  importance_word: Str,
+) -> Request {
+  desired = parse_interval(desired_word)
+  slowest = parse_interval(slowest_word)
+  if desired > slowest { fail Refusal.bad_interval }
+  importance = Importance.from_name(importance_word) else fail Refusal.bad_importance
+  Request { measurement, desired, slowest, importance }
+}
+
+fn parse_interval(word: Str) -> Interval {
+  number = word.parse_digits(10) else fail Refusal.bad_interval
+  Interval.of(number) else fail Refusal.bad_interval
 }
 
 pub type GatewayCommand = capacity(BitsPerSecond)
@@ -41,6 +87,15 @@ pub fn parse_capacity(word: Str) -> BitsPerSecond {
 pub fn catalog_line(catalog: Catalog) -> Text {
   entries = catalog.measurements.map(measurement => " {measurement.name}={measurement.bits}")
   "measurements{entries.join("")}\n"
+}
+
+pub fn notice_line(notice: Notice, catalog: Catalog) -> Text {
+  name = catalog.measurements[notice.measurement].name
+  match notice.status {
+    :active(interval) => "active {name} {interval}\n"
+    :suspended(:no_link) => "suspended {name} no-link\n"
+    :suspended(:no_room) => "suspended {name} no-room\n"
+  }
 }
 
 // A plan names the capacity that it was built for, so that the gateway can ignore one that crossed

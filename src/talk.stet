@@ -1,14 +1,14 @@
 // The start and the end of a connection. Its first line says whether it's the gateway's.
 import net
-import shared_state
 import tasks
 import server/config
 import server/listener
-import ./broker { Shared }
 import ./gateway
 import ./protocol { Refusal }
+import ./scientist
 
 pub const options: listener.Options = listener.Options {
+  read_timeout: 60s,
   shutdown_timeout: 4s,
   files_per_connection: 0,
   limits: tasks.Limits { cpu: :per_slice(10s), memory: 16 << 20 },
@@ -22,15 +22,11 @@ pub fn handle_connection(edit connection: listener.Connection, tokens: config.To
 }
 
 fn serve(edit connection: listener.Connection, tokens: config.Tokens) {
-  loop {
-    connection.mark_idle()
-    match protocol.split(connection.read_line(protocol.max_line_size)) {
-      ["gateway", token, capacity] => gateway.serve(edit connection, token, capacity, tokens)
-      ["list"] => connection.send(
-        shared_state.read(Shared, state => protocol.catalog_line(state.schedule.catalog.value))
-      )
-      else => fail Refusal.bad_line
-    }
+  connection.mark_idle()
+  words = protocol.split(connection.read_line(protocol.max_line_size))
+  match words {
+    ["gateway", token, capacity] => gateway.serve(edit connection, token, capacity, tokens)
+    else => scientist.serve(edit connection, words)
   }
 }
 
