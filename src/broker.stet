@@ -5,8 +5,9 @@ import tasks
 import ./catalog { Catalog, MeasurementId }
 import ./plan { BitsPerSecond }
 import ./planner { Request }
-import ./protocol { Refusal }
-import ./schedule { Notice, Schedule, ScientistId }
+import ./protocol { Reading, Refusal }
+import ./schedule { Notice, Schedule, ScientistId, Subscription }
+import ./thinning { Timestamp }
 
 const max_scientists = 200
 const max_subscriptions_each = 100
@@ -28,7 +29,10 @@ data Gateway { id: GatewayId, is_plan_due: Bool = true }
 // carries on after missing a notice.
 pub data Outbox { text: Text = "", has_overflowed: Bool = false }
 
-data Scientist { outbox: Outbox = Outbox {} }
+data Scientist {
+  outbox: Outbox = Outbox {},
+  last_readings: Map<MeasurementId, Timestamp> = Map(),  // When each one that they got was taken.
+}
 
 pub type Broker {
   pub readonly schedule: Frozen<Schedule>,  // Frozen, so that other changes don't copy it.
@@ -78,6 +82,7 @@ pub fn Broker.unsubscribe(edit self, edit tx: Tx, id: ScientistId, measurement: 
   if @schedule.find(id, measurement) is none { fail Refusal.not_subscribed }
   @tell(edit tx, id, "ok\n")
   @reschedule(edit tx, schedule => schedule.unsubscribe(id, measurement))
+  @scientists.at_to_edit(id).last_readings.swap_remove(measurement)
 }
 
 pub fn Broker.take_outbox(edit self, id: ScientistId) -> Outbox {
@@ -119,6 +124,23 @@ pub fn Broker.set_capacity(edit self, edit tx: Tx, id: GatewayId, capacity: Bits
   if not @is_gateway(id) { fail Refusal.replaced }
   @reschedule(edit tx, schedule => schedule.set_capacity(capacity))
   @mark_plan_due(edit tx)
+}
+
+// A reading that isn't in the plan is dropped. It may have been on its way when the plan changed.
+pub fn Broker.fan_out(edit self, edit tx: Tx, id: GatewayId, reading: Reading) {
+  if not @is_gateway(id) { fail Refusal.replaced }
+  schedule = copy @schedule
+  planned = schedule.plan.interval(reading.measurement) else return
+  line = protocol.reading_line(reading, schedule.catalog.value)
+  for Subscription { scientist, request, told } in schedule.subscriptions {
+    if request.measurement != reading.measurement or told is not some(:active(_)) { continue }
+
+    last = @scientists.at(scientist).last_readings.get(reading.measurement)
+    if thinning.is_due(request, planned, last, reading.taken) {
+      @scientists.at_to_edit(scientist).last_readings[reading.measurement] = reading.taken
+      @tell(edit tx, scientist, line)
+    }
+  }
 }
 
 // Returns the plan's line if the gateway hasn't had it yet.

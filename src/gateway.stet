@@ -1,4 +1,4 @@
-// The link gateway's connection. It states the capacity, and is sent plans.
+// The link gateway's connection. It states the capacity and supplies readings, and is sent plans.
 import shared_state
 import server/auth_throttle
 import server/config
@@ -40,9 +40,18 @@ pub fn serve(edit connection: listener.Connection, token: Str, stated: Str, toke
       () => shared_state.read(Shared, state => state.has_gateway_news(session.id)),
     ) else continue
 
-    match protocol.parse_gateway_command(protocol.split(line)) {
-      :capacity(latest) =>
-        shared_state.change(Shared, (state, tx) => state.set_capacity(edit tx, session.id, latest))
+    run(edit connection, session.id, protocol.split(line))
+  }
+}
+
+fn run(edit connection: listener.Connection, id: GatewayId, words: [Text]) {
+  shared_state.change(Shared, (state, tx) => {
+    match protocol.parse_gateway_command(words, state.schedule.catalog.value) {
+      :capacity(capacity) => state.set_capacity(edit tx, id, capacity)
+      :reading(reading) => state.fan_out(edit tx, id, reading)
     }
+  }) catch refusal {
+    if refusal.is_final { fail refusal }
+    connection.send(protocol.error_line(refusal))
   }
 }

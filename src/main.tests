@@ -189,3 +189,66 @@ test "when three race for room for one, one gets it and the others are told" wit
     expect receive("link") == "plan 1100 {winner.replace(" ", "=")}"
   })
 }
+
+fn readings(name: Str, seconds: [Int]) -> Text {
+  seconds.map(second => "reading {name} {second * 1000} v{second}\n").join("")
+}
+
+test "a burst of readings is thinned for each scientist, and a suspended one gets none"
+    with scenarios {
+  with_broker(() => {
+    _ = connect_gateway(1110)
+    _ = send("ann", "subscribe depth 1000 1000\n")
+    _ = send("bo", "subscribe depth 3500 9000\n")
+    _ = send("cy", "subscribe temp 10000 10000\n")
+    expect send("di", "subscribe depth 10 10\n") == "ok\nsuspended depth no-room\n"
+    _ = receive("link")
+
+    burst =
+      readings("depth", [0, 1, 2, 3, 4, 5, 6]) + readings("temp", [0]) + readings("sonar", [0])
+    expect send("link", burst) == ""
+    expect receive("ann") == readings("depth", [0, 1, 2, 3, 4, 5, 6])
+    expect receive("bo") == readings("depth", [0, 3, 6])
+    expect receive("cy") == readings("temp", [0])
+    expect receive("di") == ""
+  })
+}
+
+test "thinning follows the plan as it changes, and readings stop at an unsubscribe" with scenarios {
+  with_broker(() => {
+    _ = connect_gateway(1100)
+    _ = send("ann", "subscribe depth 1000 9000\n")
+    _ = send("bo", "subscribe depth 3000 9000\n")
+    _ = send("link", readings("depth", [0, 1]) + "capacity 1050\n" + readings("depth", [2, 4]))
+    expect receive("bo")
+      == readings("depth", [0]) + "active depth 2000\n" + readings("depth", [2, 4])
+
+    expect send("bo", "unsubscribe depth\n") == "ok\n"
+    _ = send("link", readings("depth", [6]))
+    expect receive("bo") == ""
+  })
+}
+
+test "a bad reading is refused without ending the link, and a scientist can't supply one"
+    with scenarios {
+  with_broker(() => {
+    _ = send("ann", "subscribe depth 1000 1000\n")
+    _ = connect_gateway(2000)
+    _ = receive("ann")
+    expect send("link", "reading oxygen 0 1\n") == "error unknown-measurement\n"
+    expect send("link", "reading depth -1 1\n") == "error bad-timestamp\n"
+    expect send_last("eve", readings("depth", [0])) == "error bad-line\n"
+    _ = send("link", readings("depth", [1]))
+    expect receive("ann") == readings("depth", [1])
+  })
+}
+
+test "a value can't carry a control character to a scientist" with scenarios {
+  with_broker(() => {
+    _ = send("ann", "subscribe depth 1000 1000\n")
+    _ = connect_gateway(2000)
+    _ = receive("ann")
+    expect send_last("link", "reading depth 0 1\rok\n") == "error bad-line\n"
+    expect receive("ann") == "suspended depth no-link\n"
+  })
+}

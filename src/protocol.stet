@@ -3,6 +3,7 @@ import ./catalog { Catalog, MeasurementId }
 import ./plan { BitsPerSecond, Interval }
 import ./planner { Importance, Request }
 import ./schedule { Notice, Schedule }
+import ./thinning { Timestamp }
 
 pub const max_line_size = 4096
 
@@ -12,6 +13,7 @@ pub table Refusal        | is_final: Bool {
   unknown_measurement    | false
   bad_interval           | false
   bad_importance         | false
+  bad_timestamp          | false
   not_subscribed         | false
   too_many_subscriptions | false
   bad_line               | true
@@ -70,11 +72,17 @@ fn parse_interval(word: Str) -> Interval {
   Interval.of(number) else fail Refusal.bad_interval
 }
 
-pub type GatewayCommand = capacity(BitsPerSecond)
+pub data Reading { measurement: MeasurementId, taken: Timestamp, value: Text }
+pub type GatewayCommand = capacity(BitsPerSecond) | reading(Reading)
 
-pub fn parse_gateway_command(words: [Text]) -> GatewayCommand {
+pub fn parse_gateway_command(words: [Text], catalog: Catalog) -> GatewayCommand {
   match words {
     ["capacity", capacity] => :capacity(parse_capacity(capacity))
+    ["reading", name, taken, value] => :reading(Reading {
+      measurement: parse_name(name, catalog),
+      taken: parse_timestamp(taken),
+      value,
+    })
     else => fail Refusal.bad_line
   }
 }
@@ -82,6 +90,11 @@ pub fn parse_gateway_command(words: [Text]) -> GatewayCommand {
 pub fn parse_capacity(word: Str) -> BitsPerSecond {
   number = word.parse_digits(10) else fail Refusal.bad_capacity
   BitsPerSecond.of(number) else fail Refusal.bad_capacity
+}
+
+fn parse_timestamp(word: Str) -> Timestamp {
+  number = word.parse_digits(10) else fail Refusal.bad_timestamp
+  Timestamp.of(number) else fail Refusal.bad_timestamp
 }
 
 pub fn catalog_line(catalog: Catalog) -> Text {
@@ -96,6 +109,10 @@ pub fn notice_line(notice: Notice, catalog: Catalog) -> Text {
     :suspended(:no_link) => "suspended {name} no-link\n"
     :suspended(:no_room) => "suspended {name} no-room\n"
   }
+}
+
+pub fn reading_line(reading: Reading, catalog: Catalog) -> Text {
+  "reading {catalog.measurements[reading.measurement].name} {reading.taken} {reading.value}\n"
 }
 
 // A plan names the capacity that it was built for, so that the gateway can ignore one that crossed
