@@ -1,6 +1,7 @@
 // These tests run the real main on a simulated network and clock.
 import tasks
 import server/scenarios { checkpoint, close, send_sigterm, wait, write_bytes }
+import ./planner
 
 const token = "0123456789abcdef0123456789abcdef"
 
@@ -250,5 +251,136 @@ test "a value can't carry a control character to a scientist" with scenarios {
     _ = receive("ann")
     expect send_last("link", "reading depth 0 1\rok\n") == "error bad-line\n"
     expect receive("ann") == "suspended depth no-link\n"
+  })
+}
+
+test "a scientist who stops reading is cut off, and holds up nobody" with scenarios {
+  with_broker(() => {
+    _ = connect_gateway(2000)
+    _ = send("stuck", "subscribe depth 1000 1000\nsubscribe temp 1000 1000\n")
+    _ = send("ann", "subscribe depth 1000 1000\n")
+    _ = receive("link")
+
+    var sent = ""
+    for batch in 0..10 {
+      lines =
+        List.filled_by(10, i => "reading depth {(batch * 10 + i) * 1000} {"f".repeat(4000)}\n")
+      expect send("link", lines.join("")) == ""
+      expect receive("ann") == lines.join("")
+      sent.add(lines.join(""))
+    }
+
+    // What they do get has no gaps.
+    backlog =
+      send_last("stuck", "").strip_suffix("error too-slow\n") else panic("they weren't told")
+    expect sent.starts_with(backlog) and backlog.ends_with("\n")
+    expect receive("link") == "plan 2000 depth=1000\n"
+  })
+}
+
+test "a ship full of scientists doesn't keep the gateway out" with scenarios {
+  with_broker(() => {
+    for i in 0..200 {
+      expect send("s{i}", "subscribe depth 1000 1000\n").starts_with("ok\n")
+    }
+
+    expect send_last("late", "list\n") == "error full\n"
+    expect connect_gateway(1100) == "plan 1100 depth=1000\n"
+    close("s0")
+    expect send("next", "subscribe depth 1000 1000\n") == "ok\nactive depth 1000\n"
+  })
+}
+
+fn last_line(text: Str) -> Text { text.lines().last() else "" }
+
+test "however a fade, a departure and a subscription interleave, everyone ends up agreeing"
+    with scenarios {
+  with_broker(() => {
+    _ = connect_gateway(2000)
+    _ = send("ann", "subscribe sonar 1000 10000 high\n")
+    (plans, _, notices) = simulate(
+      only: [],
+      () => tasks.all(
+        () => send("link", "capacity 1100\n"),
+        () => close("ann"),
+        () => send("bo", "subscribe depth 500 2000 low\n"),
+      ),
+    )
+
+    all_plans = plans + receive("link")
+    expect last_line(all_plans) == "plan 1100 depth=1000"
+    expect last_line(notices + receive("bo")) == "active depth 1000"
+    for line in all_plans.lines() { expect is_affordable(line) }
+  })
+}
+
+// Checks a plan as the gateway would, from the line alone: over an hour, its readings and the
+// crew's share have to fit the capacity that it names.
+fn is_affordable(line: Str) -> Bool {
+  words = line.words().list()
+  capacity = words[1].to_int() else panic("no capacity")
+  bits = words[2..].sum(entry => {
+    (name, interval) = entry.cut('=')
+    count = 3_600_000 / (interval?.to_int() else panic("no interval"))
+    count * if name == "sonar" { 1000 } else { 100 }
+  })
+
+  bits == 0 or bits + 1000 * 3600 <= capacity * 3600
+}
+
+type Scientist = ann | bo | cy
+type Name = depth | temp | sonar
+type Tenths = Int where 1 <= it <= 50
+type Capacity = Int where 900 <= it <= 2500
+
+type Step =
+  | subscribe(Scientist, Name, Tenths, Tenths, planner.Importance)
+  | unsubscribe(Scientist, Name)
+  | capacity(Capacity)
+
+type Steps = List<Step> where it.size <= 12
+
+test "on the wire, each plan is affordable and each scientist knows whether it serves them" (
+  steps: Steps,
+) with scenarios {
+  with_broker(() => {
+    var plan = last_line(connect_gateway(1300)), capacity = 1300
+    var slowest = Map<(Scientist, Name), Int>(), is_active = Map<(Scientist, Name), Bool>()
+    for step in steps {
+      var lines = Map<Text, Text>()
+      match step {
+        :subscribe(who, name, a, b, importance) => {
+          slowest[(who, name)] = max(a, b) * 100
+          lines[who.name] = "subscribe {name} {min(a, b) * 100} {max(a, b) * 100} {importance}\n"
+        }
+        :unsubscribe(who, name) => {
+          slowest.swap_remove((who, name))
+          lines[who.name] = "unsubscribe {name}\n"
+        }
+        :capacity(stated) => {
+          capacity = stated
+          lines["link"] = "capacity {stated}\n"
+        }
+      }
+
+      var replies = Map.of(lines.entry_list(), entry => (entry.key, send(entry.key, entry.value)))
+      for line in ((replies.get("link") else "") + receive("link")).lines() {
+        expect line.words().get(1) == "{capacity}" and is_affordable(line)
+        plan = line
+      }
+
+      for who in Scientist.all {
+        for line in ((replies.get(who.name) else "") + send(who.name, "\n")).lines() {
+          [status, name, _] = line.words().list() else continue
+          is_active[(who, Name.from_name(name) else panic("no such name"))] = status == "active"
+        }
+      }
+
+      for (who, name), limit in slowest {
+        planned = plan.words().filter_map(word => word.strip_prefix("{name}=")?.to_int())
+        expect planned.size <= 1
+        expect is_active.get((who, name)) == planned.any(interval => interval <= limit)
+      }
+    }
   })
 }
