@@ -3,6 +3,7 @@
 import shared_state { SharedState, Table, Tx, Visitor }
 import tasks
 import ./catalog { Catalog, MeasurementId }
+import ./outbox { Outbox }
 import ./plan { BitsPerSecond }
 import ./planner { Request }
 import ./protocol { Reading, Refusal }
@@ -11,7 +12,6 @@ import ./thinning { Timestamp }
 
 const max_scientists = 200
 const max_subscriptions_each = 100
-const max_outbox_size = 256 << 10
 
 pub const gateway_news = tasks.Notify.new()
 const scientist_news = tasks.Notify.new()
@@ -25,14 +25,12 @@ pub type GatewayId = distinct Int
 // The gateway has no queue of plans. It's only ever sent the current one.
 data Gateway { id: GatewayId, is_plan_due: Bool = true }
 
-// Once a line doesn't fit, nothing more is added and the connection ends. So a scientist never
-// carries on after missing a notice.
-pub data Outbox { text: Text = "", has_overflowed: Bool = false }
-
 data Scientist {
-  outbox: Outbox = Outbox {},
+  outbox: Outbox = Outbox(),
   last_readings: Map<MeasurementId, Timestamp> = Map(),  // When each one that they got was taken.
 }
+
+fn Scientist.visit_tables(edit self, edit visitor: Visitor) { @outbox.visit_tables(edit visitor) }
 
 pub type Broker {
   pub readonly schedule: Frozen<Schedule>,  // Frozen, so that other changes don't copy it.
@@ -41,7 +39,9 @@ pub type Broker {
   last_id: Int = 0,
 }
 
-fn Broker.visit_tables(edit self, edit visitor: Visitor) { @scientists.visit(edit visitor) }
+fn Broker.visit_tables(edit self, edit visitor: Visitor) {
+  @scientists.visit_with_rows(edit visitor, Scientist.visit_tables)
+}
 
 pub fn new(catalog: Catalog, crew_reserve: BitsPerSecond) -> SharedState<Broker> {
   schedule = Frozen.of(Schedule(catalog, crew_reserve))
@@ -65,7 +65,7 @@ pub fn Broker.leave(edit self, edit tx: Tx, id: ScientistId) {
 }
 
 pub fn Broker.list(edit self, edit tx: Tx, id: ScientistId) {
-  @tell(edit tx, id, protocol.catalog_line(@schedule.catalog.value))
+  @tell(edit tx, id, Frozen.of(protocol.catalog_line(@schedule.catalog.value)))
 }
 
 pub fn Broker.subscribe(edit self, edit tx: Tx, id: ScientistId, request: Request) {
@@ -74,33 +74,31 @@ pub fn Broker.subscribe(edit self, edit tx: Tx, id: ScientistId, request: Reques
     fail Refusal.too_many_subscriptions
   }
 
-  @tell(edit tx, id, "ok\n")
+  @tell(edit tx, id, Frozen.of("ok\n"))
   @reschedule(edit tx, schedule => schedule.subscribe(id, request))
 }
 
 pub fn Broker.unsubscribe(edit self, edit tx: Tx, id: ScientistId, measurement: MeasurementId) {
   if @schedule.find(id, measurement) is none { fail Refusal.not_subscribed }
-  @tell(edit tx, id, "ok\n")
+  @tell(edit tx, id, Frozen.of("ok\n"))
   @reschedule(edit tx, schedule => schedule.unsubscribe(id, measurement))
   @scientists.at_to_edit(id).last_readings.swap_remove(measurement)
 }
 
-pub fn Broker.take_outbox(edit self, id: ScientistId) -> Outbox {
+// Returns what the scientist has yet to be sent, and whether they've fallen too far behind.
+pub fn Broker.take_news(edit self, id: ScientistId) -> (Text, Bool) {
   edit outbox = @scientists.at_to_edit(id).outbox
-  Outbox { text: replace(edit outbox.text, ""), has_overflowed: outbox.has_overflowed }
+  (outbox.take_text(@schedule.catalog.value), outbox.has_overflowed)
 }
 
-pub fn Broker.has_news_for(self, id: ScientistId) -> Bool { @scientists.at(id).outbox != Outbox {} }
+pub fn Broker.has_news_for(self, id: ScientistId) -> Bool { @scientists.at(id).outbox.has_news() }
 
 fn Broker.subscription_count(self, id: ScientistId) -> Int {
   @schedule.subscriptions.count(each => each.scientist == id)
 }
 
-fn Broker.tell(edit self, edit tx: Tx, id: ScientistId, line: Str) {
-  if @scientists.at(id).outbox.has_overflowed { return }
-  edit outbox = @scientists.at_to_edit(id).outbox
-  outbox.has_overflowed = outbox.text.size + line.size > max_outbox_size
-  if not outbox.has_overflowed { outbox.text.add(line) }
+fn Broker.tell(edit self, edit tx: Tx, id: ScientistId, line: Frozen<Text>) {
+  @scientists.at_to_edit(id).outbox.add_line(line, @schedule.catalog.value)
   tx.wake_all(news_for(id))
 }
 
@@ -131,7 +129,7 @@ pub fn Broker.fan_out(edit self, edit tx: Tx, id: GatewayId, reading: Reading) {
   if not @is_gateway(id) { fail Refusal.replaced }
   schedule = copy @schedule
   planned = schedule.plan.interval(reading.measurement) else return
-  line = protocol.reading_line(reading, schedule.catalog.value)
+  line = Frozen.of(protocol.reading_line(reading, schedule.catalog.value))
   for Subscription { scientist, request, told } in schedule.subscriptions {
     if request.measurement != reading.measurement or told is not some(:active(_)) { continue }
 
@@ -167,7 +165,9 @@ fn Broker.mark_plan_due(edit self, edit tx: Tx) {
 fn Broker.reschedule(edit self, edit tx: Tx, change: fn(edit Schedule) -> List<Notice>) {
   var next = copy @schedule.value
   for notice in change(edit next) {
-    @tell(edit tx, notice.scientist, protocol.notice_line(notice, next.catalog.value))
+    edit outbox = @scientists.at_to_edit(notice.scientist).outbox
+    outbox.add_status(notice.measurement, notice.status, next.catalog.value)
+    tx.wake_all(news_for(notice.scientist))
   }
 
   if next.plan.slots != @schedule.plan.slots { @mark_plan_due(edit tx) }

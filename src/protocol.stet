@@ -2,7 +2,7 @@
 import ./catalog { Catalog, MeasurementId }
 import ./plan { BitsPerSecond, Interval }
 import ./planner { Importance, Request }
-import ./schedule { Notice, Schedule }
+import ./schedule { Schedule, Status }
 import ./thinning { Timestamp }
 
 pub const max_line_size = 4096
@@ -102,9 +102,9 @@ pub fn catalog_line(catalog: Catalog) -> Text {
   "measurements{entries.join("")}\n"
 }
 
-pub fn notice_line(notice: Notice, catalog: Catalog) -> Text {
-  name = catalog.measurements[notice.measurement].name
-  match notice.status {
+pub fn status_line(id: MeasurementId, status: Status, catalog: Catalog) -> Text {
+  name = catalog.measurements[id].name
+  match status {
     :active(interval) => "active {name} {interval}\n"
     :suspended(:no_link) => "suspended {name} no-link\n"
     :suspended(:no_room) => "suspended {name} no-room\n"

@@ -17,9 +17,9 @@ pub fn serve(edit connection: listener.Connection, first_words: [Text]) {
   connection.idle_timeout = forever  // A scientist may only listen. TCP keepalive drops a dead one.
   run(edit connection, session.id, first_words)
   loop {
-    outbox = shared_state.change(Shared, (state, _) => state.take_outbox(session.id))
-    connection.send(outbox.text)
-    if outbox.has_overflowed { fail Refusal.too_slow }
+    (news, is_too_slow) = shared_state.change(Shared, (state, _) => state.take_news(session.id))
+    connection.send(news)
+    if is_too_slow { fail Refusal.too_slow }
 
     connection.mark_idle()
     line = connection.read_line_or(
