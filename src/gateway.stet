@@ -1,10 +1,15 @@
 // The link gateway's connection. It states the capacity and supplies readings, and is sent plans.
 import shared_state
+import tasks
 import server/auth_throttle
 import server/config
 import server/listener
 import ./broker { GatewayId, Shared }
 import ./protocol { Refusal }
+
+// Well under an outbox's size, so that a backlog of readings can't overflow one before its
+// scientist's task has had a turn.
+const bytes_between_pauses = 32 << 10
 
 // However the connection ends, its session is dropped, and the link then counts as down.
 unique type Session { id: GatewayId } cleanup disconnect(id)
@@ -27,6 +32,7 @@ pub fn serve(edit connection: listener.Connection, token: Str, stated: Str, toke
   }
 
   // The listener's idle timeout stays on, so a gateway that hangs is treated as a lost link.
+  var bytes_since_pause = 0
   loop {
     if shared_state.change(Shared, (state, _) => state.take_plan(session.id)) is some(plan) {
       connection.send(plan)
@@ -41,6 +47,11 @@ pub fn serve(edit connection: listener.Connection, token: Str, stated: Str, toke
     ) else continue
 
     run(edit connection, session.id, protocol.split(line))
+    bytes_since_pause += line.size
+    if bytes_since_pause >= bytes_between_pauses {
+      bytes_since_pause = 0
+      _ = tasks.sleep(1ms)
+    }
   }
 }
 

@@ -72,6 +72,7 @@ pub fn Plan.speed_up(edit self, id: MeasurementId, interval: Interval) {
   claim @interval(id) == (old self).interval(id) or (@interval(id) is some(now) and now >= interval)
   claim every other in 0..@slots.size { other == id or @slots[other] == (old @slots)[other] }
 
+  if @meets(id, interval) { return }
   fastest = (@slots[id].bits * ms_per_second * units_per_bit).ceil_div(@room_for(id))
   @try_to_meet(id, max(interval, fastest))
 }

@@ -102,15 +102,21 @@ fn least_slowdown(plan: Plan, requests: [Request], importance: Importance) -> Sl
   peers =
     requests.filter(request => request.importance == importance and request.is_served_by(plan))
   leaders = most_eager(peers)
+  if fits(plan, leaders, no_slowdown) { return no_slowdown }
+
   var low: Slowdown = no_slowdown, high: Slowdown = max_slowdown
   while low < high {
     middle = (low + high) / 2
-    added_cost =
-      leaders.sum(request => plan.cost_to_meet(request.measurement, request.slowed_by(middle)))
-    if added_cost <= plan.spare { high = middle } else { low = middle + 1 }
+    if fits(plan, leaders, middle) { high = middle } else { low = middle + 1 }
   }
 
   high
+}
+
+fn fits(plan: Plan, leaders: [Request], slowdown: Slowdown) -> Bool {
+  added_cost =
+    leaders.sum(request => plan.cost_to_meet(request.measurement, request.slowed_by(slowdown)))
+  added_cost <= plan.spare
 }
 
 // For each measurement, the request with the shortest desired interval. It pays for the others.
