@@ -114,6 +114,7 @@ pub fn Broker.connect_gateway(edit self, edit tx: Tx, capacity: BitsPerSecond) -
 pub fn Broker.disconnect_gateway(edit self, edit tx: Tx, id: GatewayId) {
   if not @is_gateway(id) { return }
   @gateway = none
+  tx.log_after_commit("the gateway is gone, so every subscription is suspended")
   @reschedule(edit tx, schedule => schedule.set_capacity(none))
 }
 

@@ -154,8 +154,11 @@ test "subscriptions wait for a gateway, and outlast it" with scenarios {
     expect receive("ann") == "active depth 1000\n"
     expect connect_gateway(2000, "spare") == "plan 2000 depth=1000\n"
     expect receive("ann") == ""
+
+    since = checkpoint()
     close("spare")
     expect receive("ann") == "suspended depth no-link\n"
+    expect since.was_logged("the gateway is gone")
   })
 }
 
