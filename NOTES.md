@@ -21,9 +21,31 @@
    us asked for.
 3. If my slowest acceptable interval can't be met, I'm told that I'm suspended, and I'm told again
    when that changes.
-4. I'm only suspended if there's no room for me with everyone at their slowest, and less important
-   requests are slowed and suspended before mine.
+4. I'm only suspended if there's no room for me with everyone at their slowest. A less important
+   request never takes my place, and is slowed before mine.
 5. I get only the measurements that I subscribed to, at about the interval that I was told, and
-   thinning never makes me wait longer than my slowest acceptable one.
+   no reading is held back if the next planned one would come too late for me.
 6. Only the gateway can state the capacity or supply readings.
 7. A scientist who stops reading, or disappears, doesn't hold up anyone else.
+
+## Other rules
+
+- A catalog has 1 to 1000 lines of `NAME BITS`, and `#` starts a comment. A name is up to 32 letters,
+  digits, `_`, `-` or `.`, and its case matters. A reading takes 1 to 16,000 bits.
+- A bad option or catalog, or a missing GATEWAY_TOKENS, stops the broker with exit code 2.
+- Each measurement's cost is rounded up to a millionth of a bit per second, so a plan that would fit
+  to the last fraction may be a little slower, or leave a request out.
+- A request that doesn't fit doesn't keep out a cheaper, less important one.
+- Subscribing to a measurement again replaces the request, and keeps its age.
+- A suspended subscription gets no readings, even if others get that measurement more slowly.
+- A reading that isn't in the plan is dropped without an error. Readings aren't kept or replayed.
+- Thinning goes by timestamps. A reading may be up to half a planned interval early. A repeat of the
+  last one that a scientist got is dropped, and one that's older than it is passed on.
+- The link's own losses, and a change of plan, can leave a gap longer than the slowest interval.
+- If an interval changes several times before a scientist can be sent it, they may get only the
+  latest. Every suspension is sent.
+- A scientist who falls 256 KB behind gets what was queued and then `error too-slow`. One who reads
+  nothing for a minute while there's output waiting is disconnected. Their subscriptions end then.
+- There's room for 200 scientists, with 100 subscriptions each. The gateway isn't one of the 200.
+- A connection has a minute to send its first line. After that a scientist may stay silent, and
+  their blank lines are ignored.

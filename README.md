@@ -1,4 +1,107 @@
 # Thin Link Subscription Merger
 
-A broker that merges scientists' subscriptions into one reporting plan that a submersible's acoustic
-link can afford, and fans the readings back out. SPEC.md has the brief, and NOTES.md the rules.
+A broker for a submersible's acoustic link. Scientists subscribe to measurements over TCP. The broker
+merges their requests into one plan that the link can afford, sends it to the link gateway, and thins
+the readings that come back for each scientist. It keeps nothing on disk.
+
+## Running it
+
+The catalog lists each measurement, and the bits that one reading takes on the link.
+`--crew-reserve` is the bits per second that the plan has to leave for the crew.
+
+    stet build
+    printf 'depth 100\ntemp 100\nsonar 1000\n' >catalog.txt
+    export GATEWAY_TOKENS=ship:$(od -An -N16 -tx1 /dev/urandom | tr -d ' ')
+    tmp/main --listen 127.0.0.1:9000 --catalog catalog.txt --crew-reserve 1000
+
+Scientists don't sign in and nothing is encrypted, so keep it on the ship's own network.
+
+Here is a session on three connections. `>` is sent to the broker, `<` comes from it, and TOKEN is
+the part of GATEWAY_TOKENS after the colon.
+
+    link > gateway TOKEN 1200
+    link < plan 1200
+    ann  > subscribe depth 1000 4000 high
+    ann  < ok
+    ann  < active depth 1000
+    link < plan 1200 depth=1000
+    bo   > subscribe temp 1000 2000 low
+    bo   < ok
+    bo   < active temp 1000
+    link < plan 1200 depth=1000 temp=1000
+    link > reading depth 52000 6490.2
+    ann  < reading depth 52000 6490.2
+    link > capacity 1150
+    link < plan 1150 depth=1000 temp=2000
+    bo   < active temp 2000
+    link > capacity 1050
+    link < plan 1050 depth=2000
+    ann  < active depth 2000
+    bo   < suspended temp no-room
+
+## The protocol
+
+Lines are printable ASCII, of up to 4096 bytes. Intervals are in milliseconds, from 1 to a day.
+Capacities are in bits per second, from 0 to a billion, and include the crew's share.
+
+| A scientist sends | The reply |
+|-|-|
+| `list` | `measurements NAME=BITS …` |
+| `subscribe NAME DESIRED SLOWEST [high\|normal\|low]` | `ok`, and then its status. The default is `normal`. |
+| `unsubscribe NAME` | `ok`. Closing the connection ends all of its subscriptions. |
+
+| A scientist may be sent at any time | Meaning |
+|-|-|
+| `active NAME INTERVAL` | Readings now come at this interval. |
+| `suspended NAME no-room` or `no-link` | SLOWEST can't be met. The subscription resumes by itself when it can. |
+| `reading NAME TIME VALUE` | A reading, as the gateway gave it. |
+
+| The gateway sends | Meaning |
+|-|-|
+| `gateway TOKEN CAPACITY` | Its first line. It replaces any earlier gateway. |
+| `capacity CAPACITY` | The link's capacity now. A gateway that's silent for a minute is dropped, so repeat this when there are no readings. |
+| `reading NAME TIME VALUE` | TIME is when it was taken, in milliseconds on the submersible's clock. VALUE is one word. |
+
+The gateway is sent `plan CAPACITY NAME=INTERVAL …` whenever it states a capacity or the plan changes.
+Each plan replaces the last. The gateway should ignore one that names an older capacity, since a new
+one is on its way, and should stop the reporting while it isn't connected.
+
+A refused line gets `error CODE`. The connection stays open after `unknown-measurement`,
+`bad-interval`, `bad-importance`, `bad-timestamp`, `not-subscribed` and `too-many-subscriptions`. It's
+closed after `bad-line`, `line-too-long`, `bad-token`, `try-later`, `bad-capacity`, `replaced`, `full`,
+`idle` and `too-slow`.
+
+## How the plan is made
+
+1. The budget is the capacity less the crew's reserve. A measurement costs its bits divided by its
+   interval, however many people want it.
+2. Requests are admitted at their slowest intervals, the most important first and then the oldest.
+   One that doesn't fit is suspended.
+3. What's left brings `high` requests toward their desired intervals, then `normal`, then `low`. If a
+   level doesn't fit, all of its requests are slowed by the same factor.
+4. Each scientist gets every nth reading, for the largest n that isn't slower than they desire, or
+   every reading if the plan is slower than that.
+
+## What's proved, and what's only tested
+
+Proved, for any catalog, capacity and subscriptions:
+
+- Over any length of time from its start, the plan's readings fit in what the crew's reserve leaves
+  of the stated capacity. With no gateway, or nothing left, the plan sends nothing.
+- A measurement has one place in the plan. The planner only sends it for a request that it serves,
+  and no faster than that request desires.
+- The planner only leaves a request out if it doesn't fit beside the admitted ones at their slowest.
+- A subscription's status is "suspended" exactly when the plan can't meet its slowest interval.
+  Otherwise it's an interval that's no slower than that. Updating the statuses makes a notice for
+  each one that changes.
+- Thinning only holds a reading back if the next planned one will come within the slowest acceptable
+  interval. Readings that are on time are passed on at exactly the delivery interval.
+
+Only tested:
+
+- The order of importance and age, and the even slowing, which are compared with a slow model.
+- Everything around those rules: reading the catalog and the commands, giving the planner the right
+  requests, writing the plan's line, and getting each notice and reading to the right scientist.
+- The gateway's token, takeovers, timeouts, races between clients, and scientists who stop reading.
+- The largest sizes: 1000 measurements, and 200 scientists with 100 subscriptions each. There a new
+  capacity is answered in about 10 ms.
