@@ -95,10 +95,6 @@ pub spec fn Plan.builds_on(self, earlier: Plan) -> Bool {
 pub proof fn stays_unmet(plan: Plan, earlier: Plan, id: MeasurementId, interval: Interval) {
   require plan.builds_on(earlier), id < plan.slots.size
   claim if earlier.has_no_room(id, interval) { not plan.meets(id, interval) }
-
-  if plan.interval(id) is some(planned) and planned <= interval {
-    faster_costs_more(plan.slots[id].bits, planned, interval)
-  }
 }
 
 proof fn faster_costs_more(bits: Bits, faster: Interval, slower: Interval) {

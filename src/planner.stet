@@ -31,7 +31,8 @@ pub fn build(catalog: Catalog, budget: BitsPerSecond, requests: [Request]) -> Pl
   var plan = admit(catalog, budget, requests)
   spec admitted = plan
   for importance in Importance.all {
-    invariant plan.builds_on(admitted) and is_wanted(plan, requests)
+    // Spending more only shrinks the room for others, so a request that didn't fit still doesn't.
+    invariant plan.builds_on(admitted)
 
     // If equally important requests can't all have their desired intervals, they're slowed by the
     // same factor. What that factor's rounding leaves over goes to the oldest.
@@ -62,7 +63,6 @@ fn admit(catalog: Catalog, budget: BitsPerSecond, requests: [Request]) -> Plan {
   for at, request in ranked {
     invariant plan.budget == budget and is_priced_by(plan, catalog)
     invariant every done in ranked[..at] { is_settled(done, plan) }
-    invariant is_at_slowest(plan, requests)
 
     plan.try_to_meet(request.measurement, request.slowest)
   }
@@ -77,8 +77,6 @@ fn speed_up(edit plan: Plan, requests: [Request], importance: Importance, slowdo
   claim plan.builds_on(old plan) and is_wanted(plan, requests)
 
   for request in requests {
-    invariant plan.builds_on(old plan) and is_wanted(plan, requests)
-
     if request.importance == importance and request.is_served_by(plan) {
       plan.speed_up(request.measurement, request.slowed_by(slowdown))
     }

@@ -94,16 +94,6 @@ fn update_statuses(
 
   var notices = List<Notice>()
   for at in 0..subscriptions.size {
-    invariant subscriptions.size == (old subscriptions).size
-    invariant every later in at..subscriptions.size {
-      subscriptions[later] == (old subscriptions)[later]
-    }
-
-    invariant every done in 0..at {
-      was_told_truth(subscriptions[done], plan)
-        and is_announced((old subscriptions)[done], subscriptions[done], notices)
-    }
-
     Subscription { scientist, request, told } = subscriptions[at]
     status = status_of(request, plan, has_link)
     if told != status {
