@@ -86,8 +86,8 @@ closed after `bad-line`, `line-too-long`, `bad-token`, `try-later`, `bad-capacit
 
 Proved, for any catalog, capacity and subscriptions:
 
-- Over any length of time from its start, the plan's readings fit in what the crew's reserve leaves
-  of the stated capacity. With no gateway, or nothing left, the plan sends nothing.
+- Counting one reading for each whole interval, over any length of time the plan fits in what the
+  crew's reserve leaves of the stated capacity. If that's nothing, the plan sends nothing.
 - A measurement has one place in the plan. The planner only sends it for a request that it serves,
   and no faster than that request desires.
 - The planner only leaves a request out if it doesn't fit beside the admitted ones at their slowest.
