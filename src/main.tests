@@ -111,6 +111,43 @@ test "a gateway that's silent for a minute is dropped" with scenarios {
   })
 }
 
+test "the plans that a silent gateway is sent don't keep it connected" with scenarios {
+  with_broker(() => {
+    _ = connect_gateway(2000)
+    for interval in [1000, 2000, 3000] {
+      expect send("ann", "subscribe depth {interval} 9000\n") == "ok\nactive depth {interval}\n"
+      wait(21s)
+    }
+
+    expect receive("ann") == "suspended depth no-link\n"
+  })
+}
+
+test "a connection has a minute for its first line, even if it trickles in" with scenarios {
+  piece = each("", "l")
+  with_broker(() => {
+    for _ in 0..5 {
+      expect (send("ann", piece), send("bo", " ")) == ("", "")
+      wait(9s)
+    }
+
+    expect receive("ann") == ""
+    expect send("bo", "list\n").starts_with("measurements ")
+    wait(5s)
+    expect send_last("ann", "") == "error idle\n"
+    expect send("bo", "list\n").starts_with("measurements ")
+  })
+}
+
+test "after their first line a scientist may stay silent, even partway through a line"
+    with scenarios {
+  with_broker(() => {
+    _ = send("ann", "list\nsubscribe dep")
+    wait(5m)
+    expect send("ann", "th 1000 1000\n") == "ok\nsuspended depth no-link\n"
+  })
+}
+
 test "overlapping subscriptions are merged, and end with their connections" with scenarios {
   with_broker(() => {
     _ = connect_gateway(1100)
@@ -278,6 +315,26 @@ test "a scientist who stops reading is cut off, and holds up nobody" with scenar
       send_last("stuck", "").strip_suffix("error too-slow\n") else panic("they weren't told")
     expect sent.starts_with(backlog) and backlog.ends_with("\n")
     expect receive("link") == "plan 2000 depth=1000\n"
+  })
+}
+
+test "a scientist who reads nothing for a minute is dropped, and their share goes to another"
+    with scenarios {
+  count = each(30, 100)  // Too much for their socket, and then for their outbox as well.
+  with_broker(() => {
+    _ = connect_gateway(1100)
+    _ = send("stuck", "subscribe depth 1000 1000\n")
+    expect send("ann", "subscribe temp 1000 1000\n") == "ok\nsuspended temp no-room\n"
+    _ = receive("link")
+
+    lines = List.filled_by(count, i => "reading depth {i * 1000} {"f".repeat(4000)}\n")
+    expect send("link", lines.join("")) == ""
+    wait(55s)
+    expect send("link", "capacity 1100\n") == "plan 1100 depth=1000\n"
+    wait(6s)
+    expect receive("link") == "plan 1100 temp=1000\n"
+    expect receive("ann") == "active temp 1000\n"
+    expect lines.join("").starts_with(send_last("stuck", ""))
   })
 }
 

@@ -14,7 +14,10 @@ fn leave(id: ScientistId) {
 
 pub fn serve(edit connection: listener.Connection, first_words: [Text]) {
   session = Session { id: shared_state.change(Shared, (state, _) => state.join()) }
-  connection.idle_timeout = forever  // A scientist may only listen. TCP keepalive drops a dead one.
+
+  // A scientist may only listen, or pause while typing a line. TCP keepalive drops a dead one.
+  connection.idle_timeout = forever
+  connection.read_timeout = forever
   run(edit connection, session.id, first_words)
   loop {
     (news, is_too_slow) = shared_state.change(Shared, (state, _) => state.take_news(session.id))

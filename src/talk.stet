@@ -7,6 +7,8 @@ import ./gateway
 import ./protocol { Refusal }
 import ./scientist
 
+const first_line_timeout = 60s
+
 pub const options: listener.Options = listener.Options {
   read_timeout: 60s,
   shutdown_timeout: 4s,
@@ -23,7 +25,10 @@ pub fn handle_connection(edit connection: listener.Connection, tokens: config.To
 
 fn serve(edit connection: listener.Connection, tokens: config.Tokens) {
   connection.mark_idle()
-  words = protocol.split(connection.read_line(protocol.max_line_size))
+
+  // The listener's timeouts start again at each byte, so they don't limit the line as a whole.
+  line = tasks.limit_waits(first_line_timeout, () => connection.read_line(protocol.max_line_size))
+  words = protocol.split(line)
   match words {
     ["gateway", token, capacity] => gateway.serve(edit connection, token, capacity, tokens)
     else => scientist.serve(edit connection, words)
