@@ -1,4 +1,6 @@
 // These tests run the real main on a simulated network and clock.
+import fake_net
+import net
 import tasks
 import server/scenarios { checkpoint, close, send_sigterm, wait, write_bytes }
 import ./planner
@@ -6,7 +8,9 @@ import ./planner
 const token = "0123456789abcdef0123456789abcdef"
 
 // The crew has 1000 bit/s. Depth or temp takes 100 at one reading a second.
-fn with_broker(scene: fn()) {
+fn with_broker(scene: fn()) { with_broker_expecting(token, scene) }
+
+fn with_broker_expecting(gateway_token: Str, scene: fn()) {
   scenarios.run(
     main,
     settings: [
@@ -16,7 +20,7 @@ fn with_broker(scene: fn()) {
       "catalog.txt",
       "--crew-reserve",
       "1000",
-      "GATEWAY_TOKENS=ship:{token}",
+      "GATEWAY_TOKENS=ship:{gateway_token}",
     ],
     files: [("catalog.txt", "depth 100\ntemp 100\nsonar 1000\n")],
     scene,
@@ -83,6 +87,53 @@ test "nobody becomes the gateway without its token, which isn't logged" with sce
   })
 }
 
+// Sends a line on a new connection from a public address, and returns the start of the reply.
+fn send_from_outside(text: Str) -> Text {
+  fake_net.at(fake_net.nth_address(1))
+  socket = net.connect("127.0.0.1", 8090) catch e { panic("can't connect: {e}") }
+  var reply = List<u8>()
+  _ = Net.write(socket, text)
+  _ = Net.read(socket, edit reply, 1000)
+  reply.utf8_lossy()
+}
+
+test "an outsider who keeps guessing is told to try later, which doesn't lock the gateway out"
+    with scenarios {
+  with_broker(() => {
+    _ = send("ann", "subscribe depth 1000 1000\n")
+    for _ in 0..30 {
+      expect send_from_outside("gateway guess 9000\n") == "error bad-token\n"
+    }
+
+    expect send_from_outside("gateway guess 9000\n") == "error try-later\n"
+    expect receive("ann") == ""
+
+    wait(2s)
+    expect send_from_outside("gateway guess 9000\n") == "error bad-token\n"
+    expect send_from_outside("gateway guess 9000\n") == "error try-later\n"
+    expect send_from_outside("gateway {token} 2000\n") == "plan 2000 depth=1000\n"
+  })
+}
+
+test "what others are sent is the same whatever the token is, and however near their guess"
+    with scenarios {
+  secret = each(token, "the-token-of-another-ship")
+  with_broker_expecting(secret, () => {
+    since = checkpoint()
+    _ = send("link", "gateway {secret} 2000\n")
+    expect send("ann", "subscribe depth 1000 1000\n") == "ok\nactive depth 1000\n"
+    for guess in [token[..31], token[1..], token + "0", token.upper_ascii(), "ship"] {
+      expect send_last("eve {guess}", "gateway {guess} 9000\n") == "error bad-token\n"
+    }
+
+    // Nor does a sign-in that goes wrong give it away, or disturb the link.
+    expect send_last("typo", "gateway {secret}\n") == "error bad-line\n"
+    expect send_last("slip", "gateway {secret} lots\n") == "error bad-capacity\n"
+    expect receive("ann") == ""
+    expect since.places_reached(secret) == []
+  })
+}
+
 test "a capacity that can't be read ends the link, since the last one may be too high"
     with scenarios {
   capacity = each("-1", "1.5", "1000000001", "99999999999999999999999")
@@ -98,6 +149,42 @@ test "a new gateway replaces the old one" with scenarios {
     expect connect_gateway(3000, "spare") == "plan 3000\n"
     expect send_last("link", "") == "error replaced\n"
     expect send("spare", "capacity 4000\n") == "plan 4000\n"
+  })
+}
+
+test "a replaced gateway's capacity and readings are ignored, even if it had begun to send them"
+    with scenarios {
+  line = each("capacity 0\n", "reading depth 0 stale\n")
+  begun = each(0, line.size - 1)
+  with_broker(() => {
+    _ = connect_gateway(2000)
+    _ = send("ann", "subscribe depth 1000 1000\n")
+    _ = send("link", line[..begun])
+    expect connect_gateway(3000, "spare") == "plan 3000 depth=1000\n"
+    expect send_last("link", line[begun..]) == "error replaced\n"
+    expect send("spare", "reading depth 1000 fresh\n") == ""
+    expect receive("ann") == "reading depth 1000 fresh\n"
+  })
+}
+
+test "when a takeover races with the old gateway's lines, none of them counts after it"
+    with scenarios {
+  with_broker(() => {
+    _ = connect_gateway(2000)
+    _ = send("ann", "subscribe depth 1000 2000\n")
+    (_, plans) = simulate(
+      only: [],
+      () => tasks.all(
+        () => send(
+          "link",
+          List.filled_by(5, i => "capacity 2000\n" + readings("depth", [i])).join(""),
+        ),
+        () => connect_gateway(1050, "spare"),
+      ),
+    )
+
+    expect plans + receive("spare") == "plan 1050 depth=2000\n"
+    expect last_line(receive("ann")) == "active depth 2000"
   })
 }
 
