@@ -104,6 +104,10 @@ fn Broker.tell(edit self, edit tx: Tx, id: ScientistId, line: Frozen<Text>) {
 
 // A new gateway replaces the old one, whose connection may be dead without our knowing.
 pub fn Broker.connect_gateway(edit self, edit tx: Tx, capacity: BitsPerSecond) -> GatewayId {
+  // No earlier gateway had this id, since ids only grow.
+  claim succeeds and Int(result) == @last_id and @last_id > old @last_id
+  claim succeeds and @gateway?.id == result and @schedule.capacity == capacity
+
   @last_id += 1
   id = GatewayId(@last_id)
   @gateway = Gateway { id }
@@ -112,6 +116,12 @@ pub fn Broker.connect_gateway(edit self, edit tx: Tx, capacity: BitsPerSecond) -
 }
 
 pub fn Broker.disconnect_gateway(edit self, edit tx: Tx, id: GatewayId) {
+  claim if (old self).is_gateway(id) {
+    @gateway is none and @schedule.capacity is none
+  } else {
+    identical(self, old self)
+  }
+
   if not @is_gateway(id) { return }
   @gateway = none
   tx.log_after_commit("the gateway is gone, so every subscription is suspended")
@@ -120,6 +130,12 @@ pub fn Broker.disconnect_gateway(edit self, edit tx: Tx, id: GatewayId) {
 
 // Each statement of the capacity is answered with a plan, even if that hasn't changed.
 pub fn Broker.set_capacity(edit self, edit tx: Tx, id: GatewayId, capacity: BitsPerSecond) {
+  claim if (old self).is_gateway(id) {
+    succeeds and @schedule.capacity == capacity and @gateway == Gateway { id, is_plan_due: true }
+  } else {
+    fails and identical(self, old self)
+  }
+
   if not @is_gateway(id) { fail Refusal.replaced }
   @reschedule(edit tx, schedule => schedule.set_capacity(capacity))
   @mark_plan_due(edit tx)
@@ -127,6 +143,8 @@ pub fn Broker.set_capacity(edit self, edit tx: Tx, id: GatewayId, capacity: Bits
 
 // A reading that isn't in the plan is dropped. It may have been on its way when the plan changed.
 pub fn Broker.fan_out(edit self, edit tx: Tx, id: GatewayId, reading: Reading) {
+  claim if not (old self).is_gateway(id) { fails and identical(self, old self) }
+
   if not @is_gateway(id) { fail Refusal.replaced }
   schedule = copy @schedule
   planned = schedule.plan.interval(reading.measurement) else return

@@ -5,12 +5,25 @@ import cli
 import io
 import net
 import tasks
+import server/auth_throttle
 import server/config
 import server/listener
 import ./broker { Shared }
 import ./catalog
+import ./gateway
 import ./plan { BitsPerSecond }
+import ./protocol
+import ./schedule
 import ./talk
+
+// Only a connection that has just given a valid token becomes the gateway.
+claim before broker.Broker.connect_gateway(_, _, _) inside talk.handle_connection {
+  last auth_throttle.verify_token_text(_, _, _) returned :valid(_)
+}
+
+// Nothing but a gateway's connection changes the capacity or passes on a reading.
+claim never uses schedule.Schedule.set_capacity except [gateway.serve]
+claim never uses protocol.reading_line except [gateway.serve]
 
 data Options is cli.Cli {
   listen: net.Address,          // where scientists and the gateway connect
