@@ -91,6 +91,44 @@ pub spec fn Plan.builds_on(self, earlier: Plan) -> Bool {
   }
 }
 
+// The two plans have the same budget, and their readings are the same sizes.
+pub spec fn Plan.has_same_terms(self, other: Plan) -> Bool {
+  @budget == other.budget
+    and @slots.size == other.slots.size
+    and every id in 0..@slots.size { @slots[id].bits == other.slots[id].bits }
+}
+
+// However a plan was made, it builds on any other whose intervals it all meets.
+pub proof fn builds_on_what_it_meets(plan: Plan, other: Plan) {
+  require plan.has_same_terms(other)
+  require every id in 0..plan.slots.size {
+    if other.interval(id) is some(interval) { plan.meets(id, interval) }
+  }
+
+  claim plan.builds_on(other)
+
+  prove every id in 0..plan.slots.size { plan.slots[id].cost() >= other.slots[id].cost() } by {
+    if plan.interval(id) is some(faster) and other.interval(id) is some(slower) {
+      faster_costs_more(plan.slots[id].bits, faster, slower)
+    }
+  }
+
+  extra_costs_add_up(plan.slots, other.slots)
+}
+
+proof fn extra_costs_add_up(dearer: [Slot], cheaper: [Slot]) {
+  require dearer.size == cheaper.size
+  require every id in 0..dearer.size { dearer[id].cost() >= cheaper[id].cost() }
+
+  spec extra = dearer.sum(slot => slot.cost()) - cheaper.sum(slot => slot.cost())
+  claim extra >= 0
+  claim every id in 0..dearer.size { dearer[id].cost() - cheaper[id].cost() <= extra }
+
+  if not dearer.is_empty() {
+    extra_costs_add_up(dearer[..dearer.size - 1], cheaper[..dearer.size - 1])
+  }
+}
+
 // What had no room in a plan isn't met by one that builds on it.
 pub proof fn stays_unmet(plan: Plan, earlier: Plan, id: MeasurementId, interval: Interval) {
   require plan.builds_on(earlier), id < plan.slots.size

@@ -1,7 +1,9 @@
 // Merges requests into one plan. It first admits all that it can at their slowest intervals, and
 // then spends what's left on speeding them up, the most important first.
+part proofs/planner
+
 import ./catalog { Catalog, MeasurementId }
-import ./plan { BitsPerSecond, Interval, Plan, stays_unmet }
+import ./plan { BitsPerSecond, Interval, Plan, builds_on_what_it_meets, stays_unmet }
 
 pub type Importance = high | normal | low
 
@@ -28,6 +30,9 @@ pub fn build(catalog: Catalog, budget: BitsPerSecond, requests: [Request]) -> Pl
   // A measurement is only sent for a request that's served, and no faster than it desires.
   claim is_wanted(result, requests)
 
+  // A less important or a newer request never takes another's place.
+  claim every at in 0..requests.size { is_admitted_in_turn(result, requests, at) }
+
   var plan = admit(catalog, budget, requests)
   spec admitted = plan
   for importance in Importance.all {
@@ -38,6 +43,10 @@ pub fn build(catalog: Catalog, budget: BitsPerSecond, requests: [Request]) -> Pl
     // same factor. What that factor's rounding leaves over goes to the oldest.
     speed_up(edit plan, requests, importance, least_slowdown(plan, requests, importance))
     speed_up(edit plan, requests, importance, no_slowdown)
+  }
+
+  prove every at in 0..requests.size { is_admitted_in_turn(plan, requests, at) } by {
+    admitted_in_turn(plan, admitted, requests, at)
   }
 
   prove every request in requests {
@@ -57,14 +66,25 @@ fn admit(catalog: Catalog, budget: BitsPerSecond, requests: [Request]) -> Plan {
   // A request is only left out if there's no room for it with everything at its slowest.
   claim every request in requests { is_settled(request, result) }
   claim is_at_slowest(result, requests)
+  claim every at in 0..requests.size { had_its_turn(result, requests, at) }
 
   var plan = Plan(catalog, budget)
-  ranked = requests.sorted_by(request => Int(request.importance))
-  for at, request in ranked {
+  for level, importance in Importance.all {
     invariant plan.budget == budget and is_priced_by(plan, catalog)
-    invariant every done in ranked[..at] { is_settled(done, plan) }
+    invariant is_spent_ahead(plan, requests, level, 0)
+    invariant every done in 0..requests.size {
+      if is_ahead(requests, done, level, 0) { had_its_turn(plan, requests, done) }
+    }
 
-    plan.try_to_meet(request.measurement, request.slowest)
+    for at, request in requests {
+      invariant plan.budget == budget and is_priced_by(plan, catalog)
+      invariant is_spent_ahead(plan, requests, level, at)
+      invariant every done in 0..requests.size {
+        if is_ahead(requests, done, level, at) { had_its_turn(plan, requests, done) }
+      }
+
+      if request.importance == importance { plan.try_to_meet(request.measurement, request.slowest) }
+    }
   }
 
   plan
@@ -151,6 +171,36 @@ spec fn is_wanted(plan: Plan, requests: [Request]) -> Bool {
     if plan.interval(id) is some(interval) {
       any request in requests {
         request.measurement == id and request.desired <= interval <= request.slowest
+      }
+    }
+  }
+}
+
+// A lower rank goes first. The claims don't rely on the order in which the cases are declared.
+spec fn rank(importance: Importance) -> Int {
+  match importance {
+    :high => 0
+    :normal => 1
+    :low => 2
+  }
+}
+
+// Whether `requests[other]` goes before one of this rank and position.
+spec fn is_ahead(requests: [Request], other: Int, level: Int, at: Int) -> Bool {
+  rank(requests[other].importance) < level
+    or (rank(requests[other].importance) == level and other < at)
+}
+
+// If the request is suspended, no plan at all could serve it without suspending one that's more
+// important, or as important and older.
+spec fn is_admitted_in_turn(plan: Plan, requests: [Request], at: Int) -> Bool {
+  request = requests[at]
+  request.is_served_by(plan) or every rival: Plan {
+    if rival.has_same_terms(plan) and request.is_served_by(rival) {
+      any other in 0..requests.size {
+        is_ahead(requests, other, rank(request.importance), at)
+          and requests[other].is_served_by(plan)
+          and not requests[other].is_served_by(rival)
       }
     }
   }
