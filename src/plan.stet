@@ -70,6 +70,7 @@ pub fn Plan.speed_up(edit self, id: MeasurementId, interval: Interval) {
   require @interval(id) is not none
   claim @builds_on(old self)
   claim @interval(id) == (old self).interval(id) or (@interval(id) is some(now) and now >= interval)
+  claim @meets(id, interval) or @is_at_limit(id)
   claim every other in 0..@slots.size { other == id or @slots[other] == (old @slots)[other] }
 
   if @meets(id, interval) { return }
@@ -80,6 +81,11 @@ pub fn Plan.speed_up(edit self, id: MeasurementId, interval: Interval) {
 // Whether sending the measurement at this interval would cost more than the others leave for it.
 pub spec fn Plan.has_no_room(self, id: MeasurementId, interval: Interval) -> Bool {
   Slot { bits: @slots[id].bits, interval }.cost() > @room_for(id)
+}
+
+// Whether there's no room to send the measurement even a millisecond more often.
+pub spec fn Plan.is_at_limit(self, id: MeasurementId) -> Bool {
+  @interval(id) is some(planned) and planned > 1 and @has_no_room(id, planned - 1)
 }
 
 // This plan is an earlier one with more of its budget spent, and nothing slowed.

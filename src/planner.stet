@@ -33,11 +33,20 @@ pub fn build(catalog: Catalog, budget: BitsPerSecond, requests: [Request]) -> Pl
   // A less important or a newer request never takes another's place.
   claim every at in 0..requests.size { is_admitted_in_turn(result, requests, at) }
 
+  // A request is only slowed once the less important ones have given up all that they can.
+  claim every request in requests { is_slowed_in_turn(result, requests, request) }
+
   var plan = admit(catalog, budget, requests)
   spec admitted = plan
-  for importance in Importance.all {
+  for level, importance in Importance.all {
     // Spending more only shrinks the room for others, so a request that didn't fit still doesn't.
     invariant plan.builds_on(admitted)
+    invariant is_sped_up_for(plan, requests, level - 1)
+    invariant every done in requests {
+      if rank(done.importance) < level and done.is_served_by(admitted) {
+        got_what_fit(plan, requests, done)
+      }
+    }
 
     // If equally important requests can't all have their desired intervals, they're slowed by the
     // same factor. What that factor's rounding leaves over goes to the oldest.
@@ -53,6 +62,10 @@ pub fn build(catalog: Catalog, budget: BitsPerSecond, requests: [Request]) -> Pl
     request.is_served_by(plan) == request.is_served_by(admitted)
   } by {
     stays_unmet(plan, admitted, request.measurement, request.slowest)
+  }
+
+  prove every request in requests { is_slowed_in_turn(plan, requests, request) } by {
+    if request.is_served_by(plan) { slowed_in_turn(plan, requests, request) }
   }
 
   plan
@@ -94,9 +107,26 @@ fn admit(catalog: Catalog, budget: BitsPerSecond, requests: [Request]) -> Plan {
 fn speed_up(edit plan: Plan, requests: [Request], importance: Importance, slowdown: Slowdown) {
   proved require every request in requests { request.measurement < plan.slots.size }
   proved require is_wanted(plan, requests)
+  proved require is_sped_up_for(plan, requests, rank(importance))
   claim plan.builds_on(old plan) and is_wanted(plan, requests)
+  claim is_sped_up_for(plan, requests, rank(importance))
+  claim every request in requests {
+    if slowdown == no_slowdown
+        and request.importance == importance
+        and request.is_served_by(old plan) {
+      got_what_fit(plan, requests, request)
+    }
+  }
 
-  for request in requests {
+  for at, request in requests {
+    invariant plan.builds_on(old plan) and is_wanted(plan, requests)
+    invariant is_sped_up_for(plan, requests, rank(importance))
+    invariant every done in requests[..at] {
+      if slowdown == no_slowdown and done.importance == importance and done.is_served_by(old plan) {
+        got_what_fit(plan, requests, done)
+      }
+    }
+
     if request.importance == importance and request.is_served_by(plan) {
       plan.speed_up(request.measurement, request.slowed_by(slowdown))
     }
@@ -204,4 +234,28 @@ spec fn is_admitted_in_turn(plan: Plan, requests: [Request], at: Int) -> Bool {
       }
     }
   }
+}
+
+// If the request is served more slowly than it desires, no plan at all could send its measurement
+// any faster without suspending a request, or slowing one that's at least as important.
+spec fn is_slowed_in_turn(plan: Plan, requests: [Request], request: Request) -> Bool {
+  planned = plan.interval(request.measurement) else return true
+  not (request.desired < planned <= request.slowest) or every rival: Plan {
+    if rival.has_same_terms(plan) and rival.meets(request.measurement, planned - 1) {
+      any other in requests { is_wronged(other, plan, rival, rank(request.importance)) }
+    }
+  }
+}
+
+// Whether the rival suspends a request that the plan serves, or slows one of this rank or a higher
+// importance. An interval that's still as fast as it desires isn't a slowing.
+spec fn is_wronged(request: Request, plan: Plan, rival: Plan, level: Int) -> Bool {
+  planned = plan.interval(request.measurement) else return false
+  owed = if rank(request.importance) <= level {
+    max(planned, request.desired)
+  } else {
+    request.slowest
+  }
+
+  planned <= request.slowest and not rival.meets(request.measurement, owed)
 }

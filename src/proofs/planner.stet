@@ -53,3 +53,52 @@ proof fn admitted_in_turn(plan: Plan, admitted: Plan, requests: [Request], at: I
     }
   }
 }
+
+// Only requests of this rank or a higher importance have been sped up from their slowest intervals.
+spec fn is_sped_up_for(plan: Plan, requests: [Request], level: Int) -> Bool {
+  every id in 0..plan.slots.size {
+    if plan.interval(id) is some(interval) {
+      any request in requests {
+        request.measurement == id
+          and request.desired <= interval <= request.slowest
+          and (interval == request.slowest or rank(request.importance) <= level)
+      }
+    }
+  }
+}
+
+// The request has its desired interval, or took all the room before less important ones got any.
+spec fn got_what_fit(plan: Plan, requests: [Request], request: Request) -> Bool {
+  plan.meets(request.measurement, request.desired) or any earlier: Plan {
+    plan.builds_on(earlier)
+      and earlier.is_at_limit(request.measurement)
+      and is_sped_up_for(earlier, requests, rank(request.importance))
+  }
+}
+
+proof fn slowed_in_turn(plan: Plan, requests: [Request], request: Request) {
+  require every each in requests { each.measurement < plan.slots.size }
+  require request.measurement < plan.slots.size, got_what_fit(plan, requests, request)
+  claim is_slowed_in_turn(plan, requests, request)
+
+  level = rank(request.importance)
+  prove every earlier: Plan {
+    if plan.builds_on(earlier)
+        and earlier.is_at_limit(request.measurement)
+        and is_sped_up_for(earlier, requests, level) {
+      is_slowed_in_turn(plan, requests, request)
+    }
+  } by {
+    if earlier.interval(request.measurement) is some(limit) {
+      prove every rival: Plan {
+        if rival.has_same_terms(plan)
+            and every other in requests { not is_wronged(other, plan, rival, level) } {
+          not rival.meets(request.measurement, limit - 1)
+        }
+      } by {
+        builds_on_what_it_meets(rival, earlier)
+        stays_unmet(rival, earlier, request.measurement, limit - 1)
+      }
+    }
+  }
+}
