@@ -1,3 +1,4 @@
+import random
 import ./catalog
 
 const depth = 0
@@ -80,17 +81,29 @@ test "the extremes of the ranges can be planned together" {
   expect intervals(1_000_000_000, requests) == [1, 0, 86_400_000]
 }
 
-// A slow model of the rules in README.md. It tries each slowdown and each millisecond in turn, and
-// adds up the whole plan every time. An interval of 0 means that a measurement isn't sent.
-type Model { budget: Int, intervals: [Int; 3] = [0; 3] }
+// A slow model of the rules in README.md. It adds up the whole plan for everything that it tries.
+// An interval of 0 means that a measurement isn't sent.
+type Model { budget: Int, bits: List<Int>, intervals: List<Int> }
 
-const model_bits = [1, 2, 5]
+// Small cases try each slowdown and each millisecond in turn, which would take too long for a day.
+type Search = in_turn | by_halves
+
+// The least number from `low` to `high` that works, given that `high` does.
+fn Search.least(self, low: Int, high: Int, works: fn(Int) -> Bool) -> Int {
+  var from = low, to = high
+  while from < to {
+    next = if self is :in_turn { from } else { (from + to) / 2 }
+    if works(next) { to = next } else { from = next + 1 }
+  }
+
+  to
+}
 
 fn Model.fits(self) -> Bool {
   var millionths = 0
   for id, interval in @intervals {
     if interval > 0 {
-      millionths += (model_bits[id] * 1_000_000_000 + interval - 1) / interval
+      millionths += (@bits[id] * 1_000_000_000 + interval - 1) / interval
     }
   }
 
@@ -103,8 +116,18 @@ fn Model.with_at_least(self, id: Int, interval: Int) -> Model {
   next
 }
 
-fn model_intervals(budget: Int, requests: [Request]) -> List<Int> {
-  var model = Model { budget }, admitted = List<Request>()
+fn Model.with_slowdown(self, peers: [Request], thousandths: Int) -> Model {
+  var next = self
+  for wish in peers {
+    next = next.with_at_least(wish.measurement, (wish.desired * thousandths + 999) / 1000)
+  }
+
+  next
+}
+
+fn model_intervals(bits: [Int], budget: Int, requests: [Request], search: Search) -> List<Int> {
+  var model = Model { budget, bits, intervals: List.filled(bits.size, 0) }
+  var admitted = List<Request>()
   for importance in [Importance.high, Importance.normal, Importance.low] {
     for wish in requests.filter(wish => wish.importance == importance) {
       next = model.with_at_least(wish.measurement, wish.slowest)
@@ -116,27 +139,17 @@ fn model_intervals(budget: Int, requests: [Request]) -> List<Int> {
 
   for importance in [Importance.high, Importance.normal, Importance.low] {
     peers = admitted.filter(wish => wish.importance == importance)
-    for thousandths in 1000..=20_000 {
-      var next = model
-      for wish in peers {
-        next = next.with_at_least(wish.measurement, (wish.desired * thousandths + 999) / 1000)
-      }
-
-      if not next.fits() { continue }
-      model = next
-      break
-    }
-
+    slowdown = search.least(1000, 86_400_000_000, each => model.with_slowdown(peers, each).fits())
+    model = model.with_slowdown(peers, slowdown)
     for wish in peers {
-      while model.intervals[wish.measurement] > wish.desired {
-        next = model.with_at_least(wish.measurement, model.intervals[wish.measurement] - 1)
-        if not next.fits() { break }
-        model = next
-      }
+      id = wish.measurement
+      fastest =
+        search.least(wish.desired, model.intervals[id], ms => model.with_at_least(id, ms).fits())
+      model = model.with_at_least(id, fastest)
     }
   }
 
-  copy model.intervals[..]
+  model.intervals
 }
 
 // Few measurements and short intervals, so that requests overlap and tie.
@@ -148,7 +161,29 @@ type SmallRequests = List<(SmallId, SmallInterval, SmallInterval, Importance)> w
 test "the planner agrees with the model" (budget: SmallBudget, drawn: SmallRequests) {
   requests = drawn.map(((id, a, b, importance)) => request(id, min(a, b), max(a, b), importance))
   plan = build(catalog.parse("a 1\nb 2\nc 5"), budget, requests)
-  expect plan.slots.map(slot => slot.interval else 0) == model_intervals(budget, requests)
+  expect plan.slots.map(slot => slot.interval else 0)
+    == model_intervals([1, 2, 5], budget, requests, :in_turn)
+}
+
+// A number from 1 to `limit`, which is about as likely to have few digits as many.
+fn any_size(edit rng: random.Rng, limit: Int) -> Int {
+  1 + rng.below(min(2 << rng.below(limit.to_radix(2, 1).size), limit))
+}
+
+test "the planner agrees with the model on many measurements, of any size and interval" (
+  seed: u64,
+) {
+  var rng = random.new(seed)
+  bits = List.filled_by(1 + rng.below(40), _ => any_size(edit rng, 16_000))
+  requests = List.filled_by(rng.below(80), _ => {
+    (a, b) = (any_size(edit rng, 86_400_000), any_size(edit rng, 86_400_000))
+    request(rng.below(bits.size), min(a, b), max(a, b), Importance.all[rng.below(3)])
+  })
+
+  sensors = catalog.parse(List.filled_by(bits.size, id => "m{id} {bits[id]}\n").join(""))
+  budget = any_size(edit rng, 10_000_000)
+  expect build(sensors, budget, requests).slots.map(slot => slot.interval else 0)
+    == model_intervals(bits, budget, requests, :by_halves)
 }
 
 test "repeating other people's requests never changes the plan" (
