@@ -27,12 +27,21 @@ pub type Schedule {
     each.request.measurement < @plan.slots.size and was_told_truth(each, @plan)
   }
 
+  // The plan is never out of date: it's the planner's answer for just these subscriptions.
+  claim @plan
+    == planner.build(@catalog.value, @plan.budget, @subscriptions.map(each => each.request))
+  claim every each in @subscriptions { was_told_details(each, @plan, @capacity is not none) }
+  claim has_no_repeats(@subscriptions)
+
 pub fn Schedule.new(catalog: Catalog, crew_reserve: BitsPerSecond) -> Schedule {
-  Schedule { catalog: Frozen.of(catalog), crew_reserve, plan: Plan(catalog, 0) }
+  claim result.crew_reserve == crew_reserve and result.subscriptions.is_empty()
+
+  Schedule { catalog: Frozen.of(catalog), crew_reserve, plan: planner.build(catalog, 0, []) }
 }
 
 pub fn Schedule.set_capacity(edit self, capacity: BitsPerSecond?) -> List<Notice> {
   claim @capacity == capacity
+  claim @has_settings_of(old self) and is_update(old @subscriptions, @subscriptions, result)
 
   @rebuild(capacity, @subscriptions)
 }
@@ -40,6 +49,8 @@ pub fn Schedule.set_capacity(edit self, capacity: BitsPerSecond?) -> List<Notice
 // A scientist's second request for a measurement replaces their first, and keeps its place in line.
 pub fn Schedule.subscribe(edit self, scientist: ScientistId, request: Request) -> List<Notice> {
   require request.measurement < @catalog.measurements.size
+  claim @capacity == old @capacity and @has_settings_of(old self)
+  claim is_update(with_request(old @subscriptions, scientist, request), @subscriptions, result)
 
   var subscriptions = @subscriptions
   subscription = Subscription { scientist, request }
@@ -52,12 +63,28 @@ pub fn Schedule.subscribe(edit self, scientist: ScientistId, request: Request) -
 }
 
 pub fn Schedule.unsubscribe(edit self, scientist: ScientistId, id: MeasurementId) -> List<Notice> {
+  claim @capacity == old @capacity and @has_settings_of(old self)
+  claim is_update(
+    (old @subscriptions).filter(
+      each => not (each.scientist == scientist and each.request.measurement == id)
+    ),
+    @subscriptions,
+    result,
+  )
+
   others =
     @subscriptions.filter(each => each.scientist != scientist or each.request.measurement != id)
   @rebuild(@capacity, others)
 }
 
 pub fn Schedule.unsubscribe_all(edit self, scientist: ScientistId) -> List<Notice> {
+  claim @capacity == old @capacity and @has_settings_of(old self)
+  claim is_update(
+    (old @subscriptions).filter(each => each.scientist != scientist),
+    @subscriptions,
+    result,
+  )
+
   @rebuild(@capacity, @subscriptions.filter(each => each.scientist != scientist))
 }
 
@@ -71,7 +98,9 @@ fn Schedule.rebuild(
   take subscriptions: List<Subscription>,
 ) -> List<Notice> {
   proved require every each in subscriptions { each.request.measurement < @plan.slots.size }
-  claim @capacity == capacity and @crew_reserve == old @crew_reserve
+  proved require has_no_repeats(subscriptions)
+  claim @capacity == capacity and @has_settings_of(old self)
+  claim is_update(old subscriptions, @subscriptions, result)
 
   budget = max((capacity else 0) - @crew_reserve, 0)
   plan = planner.build(@catalog.value, budget, subscriptions.map(each => each.request))
@@ -87,9 +116,9 @@ fn update_statuses(
   plan: Plan,
   has_link: Bool,
 ) -> List<Notice> {
-  claim subscriptions.size == (old subscriptions).size
-  claim every at, each in subscriptions {
-    was_told_truth(each, plan) and is_announced((old subscriptions)[at], each, result)
+  claim is_update(old subscriptions, subscriptions, result)
+  claim every each in subscriptions {
+    was_told_truth(each, plan) and was_told_details(each, plan, has_link)
   }
 
   var notices = List<Notice>()
@@ -125,15 +154,70 @@ spec fn was_told_truth(subscription: Subscription, plan: Plan) -> Bool {
   }
 }
 
+// They were told the interval that thinning aims for, or the true reason for their suspension.
+spec fn was_told_details(subscription: Subscription, plan: Plan, has_link: Bool) -> Bool {
+  Subscription { request, told, .. } = subscription
+  match told {
+    some(:active(interval)) => plan.slots[request.measurement].interval is some(planned)
+      and interval == thinning.delivery_interval(request, planned)
+    some(:suspended(shortage)) => (shortage is :no_room) == has_link
+    none => false
+  }
+}
+
+// Nobody has two subscriptions to one measurement, so a notice can only mean one of them.
+spec fn has_no_repeats(subscriptions: [Subscription]) -> Bool {
+  every later in 0..subscriptions.size {
+    every earlier in 0..later {
+      subscriptions[earlier].scientist != subscriptions[later].scientist
+        or subscriptions[earlier].request.measurement != subscriptions[later].request.measurement
+    }
+  }
+}
+
+spec fn Schedule.has_settings_of(self, earlier: Schedule) -> Bool {
+  @crew_reserve == earlier.crew_reserve and identical(@catalog.value, earlier.catalog.value)
+}
+
+// The request takes the place of that scientist's last one for its measurement, or else goes last.
+// They haven't been told its status yet.
+spec fn with_request(
+  before: [Subscription],
+  scientist: ScientistId,
+  request: Request,
+) -> [Subscription] {
+  added = Subscription { scientist, request, told: none }
+  match before.find_where(
+    each => each.scientist == scientist and each.request.measurement == request.measurement
+  ) {
+    some(at) => before.with_item_at(at, added)
+    none => before + [added]
+  }
+}
+
+// The same subscriptions are there, in the same order. Each status that changed has a notice, and
+// there are no other notices.
+spec fn is_update(before: [Subscription], after: [Subscription], notices: [Notice]) -> Bool {
+  after.size == before.size
+    and every at in 0..after.size { is_announced(before[at], after[at], notices) }
+    and every notice in notices {
+      any at in 0..after.size {
+        after[at].told != before[at].told and reports(notice, after[at])
+      }
+    }
+}
+
+spec fn reports(notice: Notice, subscription: Subscription) -> Bool {
+  notice.scientist == subscription.scientist
+    and notice.measurement == subscription.request.measurement
+    and subscription.told == notice.status
+}
+
 // Only the status has changed, and if it has, there's a notice of it.
 spec fn is_announced(before: Subscription, after: Subscription, notices: [Notice]) -> Bool {
   after.scientist == before.scientist
     and after.request == before.request
-    and (after.told == before.told or any notice in notices {
-      notice.scientist == after.scientist
-        and notice.measurement == after.request.measurement
-        and after.told == notice.status
-    })
+    and (after.told == before.told or any notice in notices { reports(notice, after) })
 }
 
 // However long the plan runs, the link has room for all of it and for the crew's whole share. If
