@@ -6,6 +6,7 @@ import server/scenarios { checkpoint, close, send_sigterm, wait, write_bytes }
 import ./planner
 
 const token = "0123456789abcdef0123456789abcdef"
+const catalog_text = "depth 100\ntemp 100\nsonar 1000\n"
 
 // The crew has 1000 bit/s. Depth or temp takes 100 at one reading a second.
 fn with_broker(scene: fn()) { with_broker_expecting(token, scene) }
@@ -22,7 +23,7 @@ fn with_broker_expecting(gateway_token: Str, scene: fn()) {
       "1000",
       "GATEWAY_TOKENS=ship:{gateway_token}",
     ],
-    files: [("catalog.txt", "depth 100\ntemp 100\nsonar 1000\n")],
+    files: [("catalog.txt", catalog_text)],
     scene,
   )
 }
@@ -357,6 +358,18 @@ test "thinning follows the plan as it changes, and readings stop at an unsubscri
   })
 }
 
+test "a scientist who unsubscribes and comes back gets the very next reading" with scenarios {
+  with_broker(() => {
+    _ = connect_gateway(2000)
+    _ = send("ann", "subscribe depth 1000 1000\n")
+    _ = send("bo", "subscribe depth 5000 5000\n")
+    _ = send("link", readings("depth", [0]))
+    _ = send("bo", "unsubscribe depth\nsubscribe depth 5000 5000\n")
+    _ = send("link", readings("depth", [1, 2]))
+    expect receive("bo") == readings("depth", [1])
+  })
+}
+
 test "a bad reading is refused without ending the link, and a scientist can't supply one"
     with scenarios {
   with_broker(() => {
@@ -479,55 +492,205 @@ type Scientist = ann | bo | cy
 type Name = depth | temp | sonar
 type Tenths = Int where 1 <= it <= 50
 type Capacity = Int where 900 <= it <= 2500
+type ReadingCount = Int where 1 <= it <= 8
+
+// When a run of readings starts, compared with the last reading of that measurement.
+type Timing = on_time | early | late | after_losses | repeated | clock_set_back
 
 type Step =
   | subscribe(Scientist, Name, Tenths, Tenths, planner.Importance)
   | unsubscribe(Scientist, Name)
+  | leave(Scientist)
   | capacity(Capacity)
+  | readings(Name, Timing, ReadingCount)
+  | lose_gateway
+  | new_gateway(Capacity)
 
-type Steps = List<Step> where it.size <= 12
+type Steps = List<Step> where it.size <= 24
 
-test "on the wire, each plan is affordable and each scientist knows whether it serves them" (
+// A model of the whole broker, from README.md and NOTES.md. It only borrows the planner, which has
+// a model of its own. `status` is the line that a scientist was last sent.
+data Wish { who: Scientist, name: Name, request: planner.Request, status: Text = "" }
+
+type Ship {
+  wishes: List<Wish> = [],
+  capacity: Capacity? = none,
+  gateway_count: Int = 0,
+  plan: Text = "",
+  last_taken: Map<Name, Int> = Map(),
+  last_passed: Map<(Scientist, Name), Int> = Map(),
+
+  // What each connection should be sent during this step, and what it has been.
+  expected: Map<Text, Text> = Map(),
+  received: Map<Text, Text> = Map(),
+}
+
+fn Ship.link(self) -> Text { "link {@gateway_count}" }
+
+fn Ship.expect_line(edit self, connection: Str, line: Str) {
+  @expected.get_or_insert(connection, "").add("{line}\n")
+}
+
+// The wait is short, so that no run of steps leaves the gateway silent for a minute.
+fn Ship.send(edit self, connection: Str, text: Str) {
+  reply = write_bytes(connection, text, 200ms).bytes().utf8_lossy()
+  @received.get_or_insert(connection, "").add(reply)
+}
+
+fn Ship.planned(self, name: Name) -> Int? {
+  @plan.words().filter_map(word => word.strip_prefix("{name}=")?.to_int()).first()
+}
+
+fn delivery(request: planner.Request, planned: Int) -> Int {
+  var interval = planned
+  while interval + planned <= request.desired { interval += planned }
+  interval
+}
+
+fn Ship.replan(edit self) {
+  sensors = catalog.parse(catalog_text) catch e { panic("{e}") }
+  budget = max((@capacity else 0) - 1000, 0)
+  plan = planner.build(sensors, budget, @wishes.map(wish => wish.request))
+  entries = Name.all.filter_map(name => plan.interval(Int(name)).map(ms => " {name}={ms}"))
+  line = "plan {@capacity else 0}{entries.join("")}"
+  expect is_affordable(line)
+  if line != @plan and @capacity is not none { @expect_line(@link(), line) }
+  @plan = line
+
+  for at, wish in copy @wishes {
+    status = match @planned(wish.name) {
+      some(ms) if ms <= wish.request.slowest => "active {wish.name} {delivery(wish.request, ms)}"
+      else => "suspended {wish.name} {if @capacity is none { "no-link" } else { "no-room" }}"
+    }
+
+    if status != wish.status { @expect_line(wish.who.name, status) }
+    @wishes[at].status = status
+  }
+}
+
+// Stating a capacity always gets a plan, even if it's the same one.
+fn Ship.state_capacity(edit self, command: Str, capacity: Capacity) {
+  @send(@link(), "{command} {capacity}\n")
+  @capacity = capacity
+  @plan = ""
+}
+
+fn Ship.send_readings(edit self, name: Name, timing: Timing, count: Int) {
+  planned = @planned(name) else 1000  // One that isn't planned may still be on its way.
+  first = (@last_taken.get(name) else 1_000_000) + match timing {
+    :on_time => planned
+    :early => planned * 2 / 3
+    :late => planned * 4 / 3
+    :after_losses => planned * 3
+    :repeated => 0
+    :clock_set_back => -20_000
+  }
+
+  var lines = ""
+  for i in 0..count {
+    taken = first + i * planned
+    line = "reading {name} {taken} v{i}"
+    lines.add("{line}\n")
+    @last_taken[name] = taken
+    for wish in @wishes.filter(wish => wish.name == name and wish.status.starts_with("active")) {
+      if @last_passed.get((wish.who, name)) is some(last) and last <= taken {
+        is_early = 2 * (last + delivery(wish.request, planned) - taken) > planned
+        if is_early and taken + planned <= last + wish.request.slowest { continue }
+      }
+
+      @last_passed[(wish.who, name)] = taken
+      @expect_line(wish.who.name, line)
+    }
+  }
+
+  @send(@link(), lines)
+}
+
+fn Ship.withdraw(edit self, who: Scientist, name: Name) {
+  @wishes.retain(wish => (wish.who, wish.name) != (who, name))
+  @last_passed.swap_remove((who, name))
+}
+
+fn Ship.act(edit self, step: Step) {
+  match step {
+    :subscribe(who, name, a, b, importance) => {
+      (desired, slowest) = (min(a, b) * 100, max(a, b) * 100)
+      @send(who.name, "subscribe {name} {desired} {slowest} {importance}\n")
+      @expect_line(who.name, "ok")
+      request = planner.Request { measurement: Int(name), desired, slowest, importance }
+      match @wishes.find_where(wish => (wish.who, wish.name) == (who, name)) {
+        some(at) => @wishes[at] = Wish { who, name, request }
+        none => @wishes.push(Wish { who, name, request })
+      }
+    }
+    :unsubscribe(who, name) => {
+      @send(who.name, "unsubscribe {name}\n")
+      was_subscribed = @wishes.any(wish => (wish.who, wish.name) == (who, name))
+      @expect_line(who.name, if was_subscribed { "ok" } else { "error not-subscribed" })
+      @withdraw(who, name)
+    }
+    :leave(who) => {
+      close(who.name)
+      for name in Name.all { @withdraw(who, name) }
+    }
+    :capacity(capacity) if @capacity is not none => @state_capacity("capacity", capacity)
+    :capacity(capacity) | :new_gateway(capacity) => {
+      replaced = @capacity.map(_ => @link())
+      @gateway_count += 1
+      @state_capacity("gateway {token}", capacity)
+      if replaced is some(link) { expect send_last(link, "capacity 0\n") == "error replaced\n" }
+    }
+    :readings(name, timing, count) => if @capacity is not none {
+      @send_readings(name, timing, count)
+    }
+    :lose_gateway => if @capacity is not none {
+      close(@link())
+      @capacity = none
+    }
+  }
+}
+
+fn is_notice(line: Str) -> Bool { line.starts_with("active") or line.starts_with("suspended") }
+
+// One change's notices follow its reply, in any order.
+fn with_notices_sorted(text: Str) -> Text {
+  var lines = text.lines()
+  first = lines.find_where(is_notice) else lines.size
+  lines[first..].sort()
+  lines.join("\n")
+}
+
+// So that the drawn steps start among subscriptions that overlap, on a link that's short of room.
+const opening: List<Step> = [
+  :new_gateway(1300),
+  :subscribe(:ann, :depth, 5, 20, :normal),
+  :subscribe(:bo, :depth, 30, 32, :low),
+  :subscribe(:bo, :temp, 10, 40, :high),
+  :subscribe(:cy, :temp, 2, 2, :normal),
+  :readings(:depth, :on_time, 2),
+]
+
+// So that whatever state they reach is tried with readings.
+const ending: List<Step> = Name.all.map(name => Step.readings(name, :on_time, 8))
+
+test "on the wire, everyone is sent just the plans, notices and readings that the model expects" (
   steps: Steps,
 ) with scenarios {
   with_broker(() => {
-    var plan = last_line(connect_gateway(1300)), capacity = 1300
-    var slowest = Map<(Scientist, Name), Int>(), is_active = Map<(Scientist, Name), Bool>()
-    for step in steps {
-      var lines = Map<Text, Text>()
-      match step {
-        :subscribe(who, name, a, b, importance) => {
-          slowest[(who, name)] = max(a, b) * 100
-          lines[who.name] = "subscribe {name} {min(a, b) * 100} {max(a, b) * 100} {importance}\n"
-        }
-        :unsubscribe(who, name) => {
-          slowest.swap_remove((who, name))
-          lines[who.name] = "unsubscribe {name}\n"
-        }
-        :capacity(stated) => {
-          capacity = stated
-          lines["link"] = "capacity {stated}\n"
-        }
+    var ship = Ship {}
+    for step in opening + steps + ending {
+      ship.act(step)
+      ship.replan()
+      for who in Scientist.all { ship.send(who.name, "\n") }
+      if ship.capacity is not none { ship.send(ship.link(), "") }
+
+      for connection, text in ship.received {
+        expect with_notices_sorted(text)
+          == with_notices_sorted(ship.expected.get(connection) else "")
       }
 
-      var replies = Map.of(lines.entry_list(), entry => (entry.key, send(entry.key, entry.value)))
-      for line in ((replies.get("link") else "") + receive("link")).lines() {
-        expect line.words().get(1) == "{capacity}" and is_affordable(line)
-        plan = line
-      }
-
-      for who in Scientist.all {
-        for line in ((replies.get(who.name) else "") + send(who.name, "\n")).lines() {
-          [status, name, _] = line.words().list() else continue
-          is_active[(who, Name.from_name(name) else panic("no such name"))] = status == "active"
-        }
-      }
-
-      for (who, name), limit in slowest {
-        planned = plan.words().filter_map(word => word.strip_prefix("{name}=")?.to_int())
-        expect planned.size <= 1
-        expect is_active.get((who, name)) == planned.any(interval => interval <= limit)
-      }
+      ship.expected.clear()
+      ship.received.clear()
     }
   })
 }
