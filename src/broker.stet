@@ -57,6 +57,9 @@ pub fn Broker.join(edit self) -> ScientistId {
 }
 
 pub fn Broker.leave(edit self, edit tx: Tx, id: ScientistId) {
+  // Nothing on the link is still paid for on their account.
+  claim every each in @schedule.subscriptions { each.scientist != id }
+
   if @subscription_count(id) > 0 {
     @reschedule(edit tx, schedule => schedule.unsubscribe_all(id))
   }
@@ -145,11 +148,36 @@ pub fn Broker.set_capacity(edit self, edit tx: Tx, id: GatewayId, capacity: Bits
 pub fn Broker.fan_out(edit self, edit tx: Tx, id: GatewayId, reading: Reading) {
   claim if not (old self).is_gateway(id) { fails and identical(self, old self) }
 
+  // The reading goes to each scientist for whom it's due, and to nobody else.
+  claim before Broker.tell(_, _, scientist, line) {
+    line.value == protocol.reading_line(reading, (old @schedule).catalog.value)
+      and any each in (old @schedule).subscriptions {
+        each.scientist == scientist and (old self).is_owed(each, reading)
+      }
+  }
+
+  claim every each in (old @schedule).subscriptions {
+    if succeeds and (old self).is_owed(each, reading) { Broker.tell(id: each.scientist) called }
+  }
+
   if not @is_gateway(id) { fail Refusal.replaced }
   schedule = copy @schedule
   planned = schedule.plan.interval(reading.measurement) else return
   line = Frozen.of(protocol.reading_line(reading, schedule.catalog.value))
-  for Subscription { scientist, request, told } in schedule.subscriptions {
+  for at, each in schedule.subscriptions {
+    // Nobody has two subscriptions to it, so nobody's last reading changes before their turn.
+    invariant every later in schedule.subscriptions[at..] {
+      if later.request.measurement == reading.measurement {
+        @last_reading(later.scientist, reading.measurement)
+          == (old self).last_reading(later.scientist, reading.measurement)
+      }
+    }
+
+    invariant every done in schedule.subscriptions[..at] {
+      if (old self).is_owed(done, reading) { Broker.tell(id: done.scientist) called }
+    }
+
+    Subscription { scientist, request, told } = each
     if request.measurement != reading.measurement or told is not some(:active(_)) { continue }
 
     last = @scientists.at(scientist).last_readings.get(reading.measurement)
@@ -158,6 +186,20 @@ pub fn Broker.fan_out(edit self, edit tx: Tx, id: GatewayId, reading: Reading) {
       @tell(edit tx, scientist, line)
     }
   }
+}
+
+// The plan serves this subscription to the reading's measurement, and thinning lets it through.
+spec fn Broker.is_owed(self, subscription: Subscription, reading: Reading) -> Bool {
+  Subscription { scientist, request, .. } = subscription
+  planned = @schedule.plan.slots[request.measurement].interval else return false
+  last = @last_reading(scientist, reading.measurement)
+  request.measurement == reading.measurement
+    and planned <= request.slowest
+    and thinning.is_due(request, planned, last, reading.taken)
+}
+
+spec fn Broker.last_reading(self, id: ScientistId, measurement: MeasurementId) -> Timestamp? {
+  @scientists.get(id)?.last_readings.get(measurement)
 }
 
 // Returns the plan's line if the gateway hasn't had it yet.
