@@ -41,8 +41,18 @@ the part of GATEWAY_TOKENS after the colon.
 
 ## The protocol
 
-Lines are printable ASCII, of up to 4096 bytes. Intervals are in milliseconds, from 1 to a day.
-Capacities are in bits per second, from 0 to a billion, and include the crew's share.
+Lines are printable ASCII. Intervals are in milliseconds, from 1 to a day. Capacities are in bits per
+second, from 0 to a billion, and include the crew's share.
+
+The broker's lines can be much longer than those it accepts, since two of them grow with the catalog.
+These sizes leave out the line's ending, which is LF. A client may also use CR LF.
+
+| Line | Its most bytes |
+|-|-:|
+| Any that's sent to the broker | 4,096 |
+| `plan`, to the gateway | 42,015 |
+| `measurements`, to a scientist | 39,012 |
+| Any other that the broker sends | 4,096 |
 
 | A scientist sends | The reply |
 |-|-|

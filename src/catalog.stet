@@ -1,6 +1,7 @@
 // The measurements that the submersible can report, and what one reading of each takes on the link.
 
 pub const max_measurements = 1000
+const max_name_size = 32
 
 const name_characters =
   ascii_set_where(c => c is 'a'..='z' | 'A'..='Z' | '0'..='9' | '_' | '-' | '.')
@@ -14,8 +15,19 @@ pub type Catalog {
   pub readonly measurements: List<Measurement> = [],
   ids: Map<Text, MeasurementId> = Map(),
 }
+  claim @measurements.size <= max_measurements
+  claim every measurement in @measurements { measurement.name.size <= max_name_size }
 
-pub fn Catalog.find(self, name: Str) -> MeasurementId? { @ids.get(name) }
+  // A name stands for exactly one measurement, so none can be paid for under two.
+  claim every id, measurement in @measurements { @ids.get(measurement.name) == id }
+  claim every name, id in @ids { id < @measurements.size and @measurements[id].name == name }
+
+pub fn Catalog.find(self, name: Str) -> MeasurementId? {
+  claim every id, measurement in @measurements { (result == id) == (measurement.name == name) }
+  claim if result is some(id) { id < @measurements.size }
+
+  @ids.get(name)
+}
 
 pub type CatalogError = bad_line(Int) | repeated_name(Int) | too_many | empty
 
@@ -50,6 +62,9 @@ pub fn parse(text: Str) -> Catalog {
 
 fn parse_measurement(line: Str) -> Measurement? {
   [name, bits] = line.words().list() else return none
-  if name.size > 32 or not name.bytes.all(byte => name_characters.has(byte)) { return none }
+  if name.size > max_name_size or not name.bytes.all(byte => name_characters.has(byte)) {
+    return none
+  }
+
   Measurement { name, bits: try Bits.of(try bits.parse_digits(10)) }
 }

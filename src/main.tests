@@ -9,9 +9,9 @@ const token = "0123456789abcdef0123456789abcdef"
 const catalog_text = "depth 100\ntemp 100\nsonar 1000\n"
 
 // The crew has 1000 bit/s. Depth or temp takes 100 at one reading a second.
-fn with_broker(scene: fn()) { with_broker_expecting(token, scene) }
+fn with_broker(scene: fn()) { with_custom_broker(token, catalog_text, scene) }
 
-fn with_broker_expecting(gateway_token: Str, scene: fn()) {
+fn with_custom_broker(gateway_token: Str, measurements: Str, scene: fn()) {
   scenarios.run(
     main,
     settings: [
@@ -23,7 +23,7 @@ fn with_broker_expecting(gateway_token: Str, scene: fn()) {
       "1000",
       "GATEWAY_TOKENS=ship:{gateway_token}",
     ],
-    files: [("catalog.txt", catalog_text)],
+    files: [("catalog.txt", measurements)],
     scene,
   )
 }
@@ -56,6 +56,39 @@ test "a line that isn't a command, or is too long, closes the connection" with s
   with_broker(() => {
     expect send_last("ann", "hello\nlist\n") == "error bad-line\n"
     expect send_last("bo", "x".repeat(5000)) == "error line-too-long\n"
+  })
+}
+
+test "a client's line can have 4096 bytes before its ending, and no more" with scenarios {
+  ending = each("\n", "\r\n")
+  with_broker(() => {
+    _ = connect_gateway(2000)
+    _ = send("ann", "subscribe depth 1000 1000".pad_end(4096) + ending)
+    reading = "reading depth 0 ".pad_end(4096, 'f')
+    _ = send("link", reading + ending)
+    expect receive("ann") == reading + "\n"
+
+    too_long = reading + "f" + ending
+    expect send_last("newcomer", too_long) == "error line-too-long\n"
+    expect send_last("ann", too_long) == "error line-too-long\n"
+    expect receive("link") == "plan 2000\n"
+    expect send_last("link", too_long) == "error line-too-long\n"
+  })
+}
+
+test "the longest lines that the broker sends arrive whole, at the sizes in README.md"
+    with scenarios {
+  names = List.filled_by(1000, i => "m{i.zero_pad(31)}")
+  with_custom_broker(token, names.map(name => "{name} 16000\n").join(""), () => {
+    for i, share in names.chunks(100) {
+      _ = send("s{i}", share.map(name => "subscribe {name} 86400000 86400000\n").join(""))
+    }
+
+    listed = "measurements" + names.map(name => " {name}=16000").join("")
+    plan = "plan 1000000000" + names.map(name => " {name}=86400000").join("")
+    expect (listed.size, plan.size) == (39_012, 42_015)
+    expect send("ann", "list\n") == listed + "\n"
+    expect connect_gateway(1_000_000_000) == plan + "\n"
   })
 }
 
@@ -119,7 +152,7 @@ test "an outsider who keeps guessing is told to try later, which doesn't lock th
 test "what others are sent is the same whatever the token is, and however near their guess"
     with scenarios {
   secret = each(token, "the-token-of-another-ship")
-  with_broker_expecting(secret, () => {
+  with_custom_broker(secret, catalog_text, () => {
     since = checkpoint()
     _ = send("link", "gateway {secret} 2000\n")
     expect send("ann", "subscribe depth 1000 1000\n") == "ok\nactive depth 1000\n"
@@ -671,14 +704,14 @@ const opening: List<Step> = [
 ]
 
 // So that whatever state they reach is tried with readings.
-const ending: List<Step> = Name.all.map(name => Step.readings(name, :on_time, 8))
+const finale: List<Step> = Name.all.map(name => Step.readings(name, :on_time, 8))
 
 test "on the wire, everyone is sent just the plans, notices and readings that the model expects" (
   steps: Steps,
 ) with scenarios {
   with_broker(() => {
     var ship = Ship {}
-    for step in opening + steps + ending {
+    for step in opening + steps + finale {
       ship.act(step)
       ship.replan()
       for who in Scientist.all { ship.send(who.name, "\n") }

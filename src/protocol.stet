@@ -5,6 +5,7 @@ import ./planner { Importance, Request }
 import ./schedule { Schedule, Status }
 import ./thinning { Timestamp }
 
+// The longest line that a client may send, without its ending. The broker's own can be longer.
 pub const max_line_size = 4096
 
 // A final refusal closes the connection. A line that isn't a command is one, since the client may
@@ -98,8 +99,16 @@ fn parse_timestamp(word: Str) -> Timestamp {
 }
 
 pub fn catalog_line(catalog: Catalog) -> Text {
-  entries = catalog.measurements.map(measurement => " {measurement.name}={measurement.bits}")
-  "measurements{entries.join("")}\n"
+  claim result.size <= 39_012 + 1  // README.md gives this limit, which leaves out the newline.
+
+  var line = "measurements"
+  for id, measurement in catalog.measurements {
+    invariant line.size <= 12 + id * 39
+
+    line.add(" {measurement.name}={measurement.bits}")
+  }
+
+  line + "\n"
 }
 
 pub fn status_line(id: MeasurementId, status: Status, catalog: Catalog) -> Text {
@@ -118,8 +127,12 @@ pub fn reading_line(reading: Reading, catalog: Catalog) -> Text {
 // A plan names the capacity that it was built for, so that the gateway can ignore one that crossed
 // with a newer capacity.
 pub fn plan_line(schedule: Schedule) -> Text {
+  claim result.size <= 42_015 + 1  // README.md gives this limit, which leaves out the newline.
+
   var line = "plan {schedule.capacity else panic("a plan is only sent to a gateway")}"
   for id, slot in schedule.plan.slots {
+    invariant line.size <= 15 + id * 42
+
     if slot.interval is some(interval) {
       line.add(" {schedule.catalog.measurements[id].name}={interval}")
     }
