@@ -337,6 +337,17 @@ test "a refused command changes nothing, and the connection stays open" with sce
   })
 }
 
+test "a scientist with 100 subscriptions can still change one, or swap it for another"
+    with scenarios {
+  with_custom_broker(token, List.filled_by(101, i => "m{i} 100\n").join(""), () => {
+    _ = send("ann", List.filled_by(100, i => "subscribe m{i} 1000 1000\n").join(""))
+    expect send("ann", "subscribe m100 1000 1000\n") == "error too-many-subscriptions\n"
+    expect send("bo", "subscribe m100 1000 1000\n") == "ok\nsuspended m100 no-link\n"
+    expect send("ann", "subscribe m0 5 5\n") == "ok\nsuspended m0 no-link\n"
+    expect send("ann", "unsubscribe m0\nsubscribe m100 5 5\n") == "ok\nok\nsuspended m100 no-link\n"
+  })
+}
+
 test "when three race for room for one, one gets it and the others are told" with scenarios {
   names = ["depth", "temp", "sonar"]
   with_broker(() => {

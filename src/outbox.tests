@@ -32,3 +32,46 @@ test "nothing follows a line that didn't fit" {
   expect outbox.take_text(sensors) == first
   expect outbox.has_overflowed
 }
+
+type SensorId = Int where 0 <= it <= 1
+type Event = status(SensorId, Status) | line | read
+
+test "however late a scientist reads, they get every suspension, and no outdated status" (
+  events: List<Event>,
+) {
+  var outbox = Outbox(), added = "", sent = ""
+  for number, event in events {
+    match event {
+      :status(id, status) => {
+        outbox.add_status(id, status, sensors)
+        added.add(protocol.status_line(id, status, sensors))
+      }
+      :line => {
+        outbox.add_line(Frozen.of("line {number}\n"), sensors)
+        added.add("line {number}\n")
+      }
+      :read => {
+        has_news = outbox.has_news()
+        text = outbox.take_text(sensors)
+        expect has_news == not text.is_empty()
+        sent.add(text)
+        expect what_matters(sent) == what_matters(added)
+      }
+    }
+  }
+
+  expect what_matters(sent + outbox.take_text(sensors)) == what_matters(added)
+}
+
+// Each suspension, and the statuses that a reader would believe at each other line and at the end.
+fn what_matters(text: Str) -> List<Text> {
+  var facts = List<Text>(), depth = "", temp = ""
+  for line in text.lines() + ["line at the end"] {
+    if line.starts_with("suspended") { facts.push(line) }
+    if line.contains("depth") { depth = line }
+    if line.contains("temp") { temp = line }
+    if line.starts_with("line") { facts.push("{line}: {depth}, {temp}") }
+  }
+
+  facts
+}
