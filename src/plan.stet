@@ -113,26 +113,7 @@ pub proof fn builds_on_what_it_meets(plan: Plan, other: Plan) {
 
   claim plan.builds_on(other)
 
-  prove every id in 0..plan.slots.size { plan.slots[id].cost() >= other.slots[id].cost() } by {
-    if plan.interval(id) is some(faster) and other.interval(id) is some(slower) {
-      faster_costs_more(plan.slots[id].bits, faster, slower)
-    }
-  }
-
-  extra_costs_add_up(plan.slots, other.slots)
-}
-
-proof fn extra_costs_add_up(dearer: [Slot], cheaper: [Slot]) {
-  require dearer.size == cheaper.size
-  require every id in 0..dearer.size { dearer[id].cost() >= cheaper[id].cost() }
-
-  spec extra = dearer.sum(slot => slot.cost()) - cheaper.sum(slot => slot.cost())
-  claim extra >= 0
-  claim every id in 0..dearer.size { dearer[id].cost() - cheaper[id].cost() <= extra }
-
-  if not dearer.is_empty() {
-    extra_costs_add_up(dearer[..dearer.size - 1], cheaper[..dearer.size - 1])
-  }
+  prove every id in 0..plan.slots.size { plan.slots[id].cost() >= other.slots[id].cost() }
 }
 
 // What had no room in a plan isn't met by one that builds on it.

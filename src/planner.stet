@@ -41,6 +41,8 @@ pub fn build(catalog: Catalog, budget: BitsPerSecond, requests: [Request]) -> Pl
   for level, importance in Importance.all {
     // Spending more only shrinks the room for others, so a request that didn't fit still doesn't.
     invariant plan.builds_on(admitted)
+
+    // The less important levels are still at their slowest when this one takes its share.
     invariant is_sped_up_for(plan, requests, level - 1)
     invariant every done in requests {
       if rank(done.importance) < level and done.is_served_by(admitted) {
@@ -83,14 +85,12 @@ fn admit(catalog: Catalog, budget: BitsPerSecond, requests: [Request]) -> Plan {
 
   var plan = Plan(catalog, budget)
   for level, importance in Importance.all {
-    invariant plan.budget == budget and is_priced_by(plan, catalog)
     invariant is_spent_ahead(plan, requests, level, 0)
     invariant every done in 0..requests.size {
       if is_ahead(requests, done, level, 0) { had_its_turn(plan, requests, done) }
     }
 
     for at, request in requests {
-      invariant plan.budget == budget and is_priced_by(plan, catalog)
       invariant is_spent_ahead(plan, requests, level, at)
       invariant every done in 0..requests.size {
         if is_ahead(requests, done, level, at) { had_its_turn(plan, requests, done) }
