@@ -36,6 +36,8 @@
 - Each measurement's cost is rounded up to a millionth of a bit per second, so a plan that would fit
   to the last fraction may be a little slower, or leave a request out.
 - A request that doesn't fit doesn't keep out a cheaper, less important one.
+- Intervals are whole milliseconds. Room that's too little to speed a request up by one goes to less
+  important requests, so they may have their desired intervals while it doesn't.
 - Subscribing to a measurement again replaces the request, and keeps its age.
 - A suspended subscription gets no readings, even if others get that measurement more slowly.
 - A reading that isn't in the plan is dropped without an error. Readings aren't kept or replayed.
@@ -45,7 +47,10 @@
 - If an interval changes several times before a scientist can be sent it, they may get only the
   latest. Every suspension is sent.
 - A scientist who falls 256 KB behind gets what was queued and then `error too-slow`. One who reads
-  nothing for a minute while there's output waiting is disconnected. Their subscriptions end then.
+  nothing for a minute once their socket's buffers are full is disconnected. Their subscriptions end
+  then.
 - There's room for 200 scientists, with 100 subscriptions each. The gateway isn't one of the 200.
-- A connection has a minute to send its first line. After that a scientist may stay silent, and
-  their blank lines are ignored.
+- A connection has a minute to send the whole of its first line. After that a scientist may stay
+  silent, even partway through a line, and their blank lines are ignored.
+- After 30 wrong tokens, a public address gets `try-later`, with one more try every 2 seconds. Local
+  and private addresses aren't limited, and nor is a token of 16 bytes or more, so use a random one.

@@ -94,24 +94,52 @@ closed after `bad-line`, `line-too-long`, `bad-token`, `try-later`, `bad-capacit
 
 ## What's proved, and what's only tested
 
-Proved, for any catalog, capacity and subscriptions:
+Proved, for any catalog, capacity and subscriptions. "Affordable" counts each measurement's cost
+rounded up to a millionth of a bit per second.
 
-- Counting one reading for each whole interval, over any length of time the plan fits in what the
-  crew's reserve leaves of the stated capacity. If that's nothing, the plan sends nothing.
-- A measurement has one place in the plan. The planner only sends it for a request that it serves,
-  and no faster than that request desires.
-- The planner only leaves a request out if it doesn't fit beside the admitted ones at their slowest.
-- A subscription's status is "suspended" exactly when the plan can't meet its slowest interval.
-  Otherwise it's an interval that's no slower than that. Updating the statuses makes a notice for
-  each one that changes.
-- Thinning only holds a reading back if the next planned one will come within the slowest acceptable
-  interval. Readings that are on time are passed on at exactly the delivery interval.
+- **Capacity.** Counting one reading for each whole interval, over any length of time the plan fits
+  in what the crew's reserve leaves of the stated capacity. If that's nothing, the plan sends nothing.
+- **Merging.** A measurement has one name and one place in the plan. It's only sent for a request
+  that's served, and no faster than that request desires.
+- **Suspension.** A request is only suspended if no affordable plan could serve it without suspending
+  one that's more important, or as important and older.
+- **Slowing.** The plan is only slower than a served request desires if no affordable plan could
+  speed it up without suspending someone, or slowing a request that's at least as important. That
+  equals are slowed by the same factor is only tested.
+- **Subscriptions.** The plan is always the planner's answer for the current subscriptions and
+  capacity. Subscribing adds or replaces just that request, unsubscribing removes just that one, and
+  a scientist who leaves has none left. That each command and each closed connection leads to the
+  right one of those changes is only tested.
+- **Statuses.** A subscription is "suspended" exactly when the plan can't meet its slowest interval,
+  with `no-link` exactly when no capacity is stated. Otherwise its status is the interval that
+  thinning aims for, which is no slower than that. Each change makes a notice for each new or changed
+  status, and for no other. Queuing those notices and sending them are only tested.
+- **Readings.** A reading is handed to the outbox of each scientist whose subscription to it is
+  served, unless thinning holds it back, and to nobody else's. Thinning only does that if the next
+  planned one will come within the slowest acceptable interval, and passes on punctual readings at
+  exactly the delivery interval. Remembering each scientist's last reading, and sending what's in
+  the outbox, are only tested.
+- **The gateway.** A connection only becomes the gateway after the token check has passed, and only
+  the code for a gateway's connection changes the capacity or passes on readings. A capacity, a
+  reading or a disconnection under any id but the current gateway's changes nothing. The token check
+  itself, and that each connection uses its own id, are only tested.
+- **Lines.** `plan` and `measurements` lines are never longer than the table above says.
 
-Only tested:
+The proofs say nothing about a call that panics or never ends. Indexes and sums that aren't proved
+safe are checked at run time, as is a lookup of a scientist by their id. A failed check undoes that
+change and closes the connection that asked for it.
 
-- The order of importance and age, and the even slowing, which are compared with a slow model.
-- Everything around those rules: reading the catalog and the commands, giving the planner the right
-  requests, writing the plan's line, and getting each notice and reading to the right scientist.
-- The gateway's token, takeovers, timeouts, races between clients, and scientists who stop reading.
+Also only tested:
+
+- The whole plan, against a slow model, with up to 40 measurements of any size and interval.
+- Every line that each client is sent, against a model of the broker, over drawn runs of
+  subscriptions, readings, departures, and lost and replaced gateways.
+- Reading the catalog and the commands, and the limits on scientists and subscriptions.
+- That replies and the log don't give the token away, and the limit on guessing it.
+- Takeovers, timeouts, races between clients, and that a scientist who stops reading holds up nobody
+  and loses their share of the link.
 - The largest sizes: 1000 measurements, and 200 scientists with 100 subscriptions each. There a new
   capacity is answered in about 10 ms.
+
+Neither proved nor tested: noticing a scientist whose machine vanishes without closing its connection.
+That's left to TCP, which takes minutes, and they keep their share of the link until then.
