@@ -74,12 +74,12 @@ fn main() {
 
   var gateway = Client(port), scientists = List<Client>()
   gateway.send("gateway {token} 0\n")
-  for _ in 0..scientist_count { scientists.push(Client(port)) }
   for first in 0..scientist_count by 10 {
     // The last ten join a link that's short of room, where each request changes most intervals.
     capacity = if first + 10 < scientist_count { 1_000_000_000 - first } else { 100_000 }
     gateway.send("capacity {capacity}\n")
     _ = gateway.wait_for("plan {capacity}")
+    for _ in 0..10 { scientists.push(Client(port)) }
     tasks.each(
       edit scientists[first..first + 10],
       (i, client) => subscribe_to_all(edit client, first + i),
