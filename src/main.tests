@@ -402,6 +402,23 @@ test "thinning follows the plan as it changes, and readings stop at an unsubscri
   })
 }
 
+test "when the plan slows, a reading that was held back goes out if the next would be too late"
+    with scenarios {
+  with_broker(() => {
+    _ = connect_gateway(2000)
+    _ = send("ann", "subscribe depth 5000 5000\n")
+    _ = send("bo", "subscribe depth 1000 1000\n")
+    _ = send("link", readings("depth", [0, 1, 2, 3, 4]))
+    expect receive("ann") == readings("depth", [0])
+
+    close("bo")
+    expect receive("link") == "plan 2000 depth=5000\n"
+    expect receive("ann") == readings("depth", [4])
+    _ = send("link", readings("depth", [9]))
+    expect receive("ann") == readings("depth", [9])
+  })
+}
+
 test "a scientist who unsubscribes and comes back gets the very next reading" with scenarios {
   with_broker(() => {
     _ = connect_gateway(2000)
