@@ -23,3 +23,126 @@ test "a replaced gateway can't state the capacity, supply a reading or take the 
   broker.fan_out(edit tx, second, reading)
   expect broker.take_news(ann) == ("reading depth 0 1\n", false)
 }
+
+type Seat = Int where 0 <= it <= 2
+type Milliseconds = Int where 1 <= it <= 30
+type Budget = Int where 0 <= it <= 300
+
+type Change =
+  | subscribe(Seat, Milliseconds, Milliseconds)
+  | unsubscribe(Seat)
+  | leave(Seat)
+  | capacity(Budget)
+  | lose_gateway
+
+// Each change, and how long the dive goes on after it.
+type Changes = List<(Change, Milliseconds)> where it.size <= 24
+
+// What one scientist has asked for, and can tell from the lines that they're sent.
+data Observer {
+  id: ScientistId,
+  slowest: Int? = none,
+  active_since: Int? = none,
+  last_taken: Int = -1,
+  deadline: Int? = none,  // For their next reading.
+}
+
+// A submersible that follows each plan exactly, over a link that loses nothing.
+type Dive {
+  broker: Broker,
+  gateway: GatewayId? = none,
+  observers: List<Observer> = [],
+  now: Size = 0,
+  last_taken: Int = 0,
+}
+
+fn Dive.apply(edit self, change: Change) {
+  var tx = Tx.for_test()
+  match change {
+    :subscribe(seat, a, b) => {
+      request = Request {
+        measurement: depth,
+        desired: min(a, b),
+        slowest: max(a, b),
+        importance: :normal,
+      }
+
+      @broker.subscribe(edit tx, @observers[seat].id, request)
+      @observers[seat].slowest = request.slowest
+      @observers[seat].deadline = none
+    }
+    :unsubscribe(seat) => if @observers[seat].slowest is not none {
+      @broker.unsubscribe(edit tx, @observers[seat].id, depth)
+      @observers[seat] = Observer { id: @observers[seat].id }
+    }
+    :leave(seat) => {
+      @broker.leave(edit tx, @observers[seat].id)
+      @observers[seat] = Observer { id: @broker.join() }
+    }
+    :capacity(budget) => match @gateway {
+      some(id) => @broker.set_capacity(edit tx, id, budget)
+      none => @gateway = @broker.connect_gateway(edit tx, budget)
+    }
+    :lose_gateway => if @gateway.take() is some(id) { @broker.disconnect_gateway(edit tx, id) }
+  }
+
+  @observe()
+}
+
+fn Dive.tick(edit self) {
+  @now += 1
+  if @broker.schedule.plan.interval(depth) is some(planned) and @now - @last_taken >= planned {
+    var tx = Tx.for_test()
+    gateway = @gateway else panic("there's a plan without a gateway")
+    @broker.fan_out(edit tx, gateway, Reading { measurement: depth, taken: @now, value: "v{@now}" })
+    @last_taken = @now
+  }
+
+  @observe()
+}
+
+fn Dive.observe(edit self) {
+  for edit observer in @observers {
+    (news, _) = @broker.take_news(observer.id)
+    for line in news.lines() { observer.hear(line, @now) }
+    if observer.deadline is some(deadline) { expect @now < deadline }
+  }
+}
+
+fn Observer.hear(edit self, line: Str, now: Int) {
+  match line.words().list() {
+    ["ok"] => {}
+    ["active", ..] => @active_since = @active_since else now
+    ["suspended", ..] => {
+      @active_since = none
+      @deadline = none
+    }
+    ["reading", "depth", time, value] => {
+      taken = time.to_int() else panic("no timestamp")
+      since = @active_since else panic("a reading for someone who isn't active")
+      expect taken > max(since, @last_taken) and value == "v{taken}"
+      @last_taken = taken
+      @deadline = @slowest.map(slowest => taken + slowest)
+    }
+    else => panic("an unexpected line")
+  }
+}
+
+// So that the drawn changes start where readings are being held back from two scientists.
+const opening: List<(Change, Milliseconds)> = [
+  (:capacity(300), 1),
+  (:subscribe(1, 20, 20), 1),
+  (:subscribe(2, 16, 30), 1),
+  (:subscribe(0, 4, 30), 25),
+]
+
+test "however the plan changes, nobody who's active waits past their slowest interval" (
+  changes: Changes,
+) {
+  var dive = Dive { broker: Broker { schedule: Frozen.of(Schedule(catalog.parse("depth 1"), 0)) } }
+  for _ in 0..3 { dive.observers.push(Observer { id: dive.broker.join() }) }
+  for (change, ms) in opening + changes {
+    dive.apply(change)
+    for _ in 0..ms { dive.tick() }
+  }
+}
