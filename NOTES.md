@@ -40,10 +40,13 @@
   important requests, so they may have their desired intervals while it doesn't.
 - Subscribing to a measurement again replaces the request, and keeps its age.
 - A suspended subscription gets no readings, even if others get that measurement more slowly.
-- A reading that isn't in the plan is dropped without an error. Readings aren't kept or replayed.
+- A reading that isn't in the plan is dropped without an error. A new or resumed subscription isn't
+  sent readings that arrived before it.
 - Thinning goes by timestamps. A reading may be up to half a planned interval early. A repeat of the
   last one that a scientist got is dropped, and one that's older than it is passed on.
-- The link's own losses, and a change of plan, can leave a gap longer than the slowest interval.
+- The link's own losses and delays can leave a gap longer than the slowest interval, with no notice.
+- Readings that come faster than the plan says, as they do until a slower plan reaches the
+  submersible, may reach a scientist more often than they were told.
 - If an interval changes several times before a scientist can be sent it, they may get only the
   latest. Every suspension is sent.
 - A scientist who falls 256 KB behind gets what was queued and then `error too-slow`. One who reads

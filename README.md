@@ -74,7 +74,8 @@ These sizes leave out the line's ending, which is LF. A client may also use CR L
 
 The gateway is sent `plan CAPACITY NAME=INTERVAL …` whenever it states a capacity or the plan changes.
 Each plan replaces the last. The gateway should ignore one that names an older capacity, since a new
-one is on its way, and should stop the reporting while it isn't connected.
+one is on its way, and should stop the reporting while it isn't connected. A measurement's next reading
+is due one interval after its last, so a new plan shouldn't restart the submersible's timers.
 
 A refused line gets `error CODE`. The connection stays open after `unknown-measurement`,
 `bad-interval`, `bad-importance`, `bad-timestamp`, `not-subscribed` and `too-many-subscriptions`. It's
@@ -90,7 +91,8 @@ closed after `bad-line`, `line-too-long`, `bad-token`, `try-later`, `bad-capacit
 3. What's left brings `high` requests toward their desired intervals, then `normal`, then `low`. If a
    level doesn't fit, all of its requests are slowed by the same factor.
 4. Each scientist gets every nth reading, for the largest n that isn't slower than they desire, or
-   every reading if the plan is slower than that.
+   every reading if the plan is slower than that. If the plan then slows so that their next reading
+   would come too late, they're sent the latest one that was skipped.
 
 ## What's proved, and what's only tested
 
@@ -114,13 +116,13 @@ rounded up to a millionth of a bit per second.
   with `no-link` exactly when no capacity is stated. Otherwise its status is the interval that
   thinning aims for, which is no slower than that. Each change makes a notice for each new or changed
   status, and for no other. Queuing those notices and sending them are only tested.
-- **Readings.** A reading is handed to the outbox of each scientist whose subscription to it is
-  served, unless thinning holds it back, and to nobody else's. Thinning only does that if the next
-  planned one will come within the slowest acceptable interval, and passes on punctual readings at
-  exactly the delivery interval. Remembering each scientist's last reading, and sending what's in
-  the outbox, are only tested.
+- **Readings.** As it arrives, a reading is handed to the outbox of each scientist whose subscription
+  to it is served, unless thinning holds it back, and to nobody else's. Thinning only does that if
+  the current plan's next one will come within the slowest acceptable interval, and passes on punctual
+  readings at exactly the delivery interval. Remembering each scientist's last reading, releasing a
+  held one when the plan slows, and sending what's in the outbox, are only tested.
 - **The gateway.** A connection only becomes the gateway after the token check has passed, and only
-  the code for a gateway's connection changes the capacity or passes on readings. A capacity, a
+  the code for a gateway's connection changes the capacity or supplies readings. A capacity, a
   reading or a disconnection under any id but the current gateway's changes nothing. The token check
   itself, and that each connection uses its own id, are only tested.
 - **Lines.** `plan` and `measurements` lines are never longer than the table above says.
@@ -134,6 +136,8 @@ Also only tested:
 - The whole plan, against a slow model, with up to 40 measurements of any size and interval.
 - Every line that each client is sent, against a model of the broker, over drawn runs of
   subscriptions, readings, departures, and lost and replaced gateways.
+- That if the submersible follows each plan and the link loses nothing, nobody who's active waits
+  longer between readings than their slowest interval, however the plan changes.
 - Reading the catalog and the commands, and the limits on scientists and subscriptions.
 - That replies and the log don't give the token away, and the limit on guessing it.
 - Takeovers, timeouts, races between clients, and that a scientist who stops reading holds up nobody

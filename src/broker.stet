@@ -4,7 +4,7 @@ import shared_state { SharedState, Table, Tx, Visitor }
 import tasks
 import ./catalog { Catalog, MeasurementId }
 import ./outbox { Outbox }
-import ./plan { BitsPerSecond }
+import ./plan { BitsPerSecond, Interval, Plan }
 import ./planner { Request }
 import ./protocol { Reading, Refusal }
 import ./schedule { Notice, Schedule, ScientistId, Subscription }
@@ -25,10 +25,12 @@ pub type GatewayId = distinct Int
 // The gateway has no queue of plans. It's only ever sent the current one.
 data Gateway { id: GatewayId, is_plan_due: Bool = true }
 
-data Scientist {
-  outbox: Outbox = Outbox(),
-  last_readings: Map<MeasurementId, Timestamp> = Map(),  // When each one that they got was taken.
-}
+data Scientist { outbox: Outbox = Outbox(), feeds: Map<MeasurementId, Feed> = Map() }
+
+// One scientist's readings of one measurement: when the last that they got was taken, and the
+// latest that thinning has held back since.
+data Feed { last: Timestamp, held: ReadingLine? = none }
+data ReadingLine { taken: Timestamp, text: Frozen<Text> }
 
 fn Scientist.visit_tables(edit self, edit visitor: Visitor) { @outbox.visit_tables(edit visitor) }
 
@@ -85,7 +87,7 @@ pub fn Broker.unsubscribe(edit self, edit tx: Tx, id: ScientistId, measurement: 
   if @schedule.find(id, measurement) is none { fail Refusal.not_subscribed }
   @tell(edit tx, id, Frozen.of("ok\n"))
   @reschedule(edit tx, schedule => schedule.unsubscribe(id, measurement))
-  @scientists.at_to_edit(id).last_readings.swap_remove(measurement)
+  @scientists.at_to_edit(id).feeds.swap_remove(measurement)
 }
 
 // Returns what the scientist has yet to be sent, and whether they've fallen too far behind.
@@ -163,7 +165,8 @@ pub fn Broker.fan_out(edit self, edit tx: Tx, id: GatewayId, reading: Reading) {
   if not @is_gateway(id) { fail Refusal.replaced }
   schedule = copy @schedule
   planned = schedule.plan.interval(reading.measurement) else return
-  line = Frozen.of(protocol.reading_line(reading, schedule.catalog.value))
+  text = Frozen.of(protocol.reading_line(reading, schedule.catalog.value))
+  line = ReadingLine { taken: reading.taken, text }
   for at, each in schedule.subscriptions {
     // Nobody has two subscriptions to it, so nobody's last reading changes before their turn.
     invariant every later in schedule.subscriptions[at..] {
@@ -180,10 +183,11 @@ pub fn Broker.fan_out(edit self, edit tx: Tx, id: GatewayId, reading: Reading) {
     Subscription { scientist, request, told } = each
     if request.measurement != reading.measurement or told is not some(:active(_)) { continue }
 
-    last = @scientists.at(scientist).last_readings.get(reading.measurement)
+    last = @scientists.at(scientist).feeds.get(reading.measurement)?.last
     if thinning.is_due(request, planned, last, reading.taken) {
-      @scientists.at_to_edit(scientist).last_readings[reading.measurement] = reading.taken
-      @tell(edit tx, scientist, line)
+      @pass_on(edit tx, scientist, reading.measurement, line)
+    } else {
+      @scientists.at_to_edit(scientist).feeds[reading.measurement].held = line
     }
   }
 }
@@ -199,7 +203,35 @@ spec fn Broker.is_owed(self, subscription: Subscription, reading: Reading) -> Bo
 }
 
 spec fn Broker.last_reading(self, id: ScientistId, measurement: MeasurementId) -> Timestamp? {
-  @scientists.get(id)?.last_readings.get(measurement)
+  @scientists.get(id)?.feeds.get(measurement)?.last
+}
+
+// A reading is held back on the promise that the next will come in time. If a slower plan breaks
+// that promise, the reading is passed on after all.
+fn Broker.release_held_readings(edit self, edit tx: Tx, earlier: Plan) {
+  schedule = copy @schedule
+  for each in schedule.subscriptions {
+    Subscription { scientist, request, .. } = each
+    planned = schedule.plan.interval(request.measurement) else continue
+    promised = earlier.interval(request.measurement) else continue
+    if not (promised < planned <= request.slowest) { continue }
+
+    feed = @scientists.at(scientist).feeds.get(request.measurement) else continue
+    if feed.held is some(line) and not thinning.can_wait(request, planned, feed.last, line.taken) {
+      @pass_on(edit tx, scientist, request.measurement, line)
+    }
+  }
+}
+
+fn Broker.pass_on(
+  edit self,
+  edit tx: Tx,
+  id: ScientistId,
+  measurement: MeasurementId,
+  line: ReadingLine,
+) {
+  @scientists.at_to_edit(id).feeds[measurement] = Feed { last: line.taken }
+  @tell(edit tx, id, line.text)
 }
 
 // Returns the plan's line if the gateway hasn't had it yet.
@@ -226,11 +258,20 @@ fn Broker.mark_plan_due(edit self, edit tx: Tx) {
 fn Broker.reschedule(edit self, edit tx: Tx, change: fn(edit Schedule) -> List<Notice>) {
   var next = copy @schedule.value
   for notice in change(edit next) {
-    edit outbox = @scientists.at_to_edit(notice.scientist).outbox
-    outbox.add_status(notice.measurement, notice.status, next.catalog.value)
+    @scientists.at_to_edit(notice.scientist).notify(notice, next.catalog.value)
     tx.wake_all(news_for(notice.scientist))
   }
 
   if next.plan.slots != @schedule.plan.slots { @mark_plan_due(edit tx) }
-  @schedule = Frozen.of(next)
+  earlier = replace(edit @schedule, Frozen.of(next))
+  @release_held_readings(edit tx, earlier.plan)
+}
+
+fn Scientist.notify(edit self, notice: Notice, catalog: Catalog) {
+  @outbox.add_status(notice.measurement, notice.status, catalog)
+
+  // A held reading would be stale by the time the subscription resumes.
+  if notice.status is :suspended(_) and edit @feeds.get(notice.measurement) is some(feed) {
+    feed.held = none
+  }
 }

@@ -68,8 +68,12 @@ fn Dive.apply(edit self, change: Change) {
       }
 
       @broker.subscribe(edit tx, @observers[seat].id, request)
-      @observers[seat].slowest = request.slowest
-      @observers[seat].deadline = none
+      edit observer = @observers[seat]
+      observer.slowest = request.slowest
+
+      // A stricter request can't shorten a wait that has already begun.
+      observer.deadline =
+        observer.deadline.map(at => max(at, observer.last_taken + request.slowest))
     }
     :unsubscribe(seat) => if @observers[seat].slowest is not none {
       @broker.unsubscribe(edit tx, @observers[seat].id, depth)

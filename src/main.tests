@@ -580,6 +580,7 @@ type Ship {
   plan: Text = "",
   last_taken: Map<Name, Int> = Map(),
   last_passed: Map<(Scientist, Name), Int> = Map(),
+  held: Map<(Scientist, Name), (Int, Text)> = Map(),
 
   // What each connection should be sent during this step, and what it has been.
   expected: Map<Text, Text> = Map(),
@@ -616,6 +617,7 @@ fn Ship.replan(edit self) {
   line = "plan {@capacity else 0}{entries.join("")}"
   expect is_affordable(line)
   if line != @plan and @capacity is not none { @expect_line(@link(), line) }
+  earlier = Name.all.map(name => @planned(name))
   @plan = line
 
   for at, wish in copy @wishes {
@@ -627,6 +629,24 @@ fn Ship.replan(edit self) {
     if status != wish.status { @expect_line(wish.who.name, status) }
     @wishes[at].status = status
   }
+
+  for wish in copy @wishes {
+    key = (wish.who, wish.name)
+    if wish.status.starts_with("suspended") { @held.swap_remove(key) }
+    (taken, reading) = @held.get(key) else continue
+    if earlier[Int(wish.name)] is some(was)
+        and @planned(wish.name) is some(now)
+        and now > was
+        and taken + now > @last_passed[key] + wish.request.slowest {
+      @expect_reading(wish, taken, reading)
+    }
+  }
+}
+
+fn Ship.expect_reading(edit self, wish: Wish, taken: Int, line: Str) {
+  @held.swap_remove((wish.who, wish.name))
+  @last_passed[(wish.who, wish.name)] = taken
+  @expect_line(wish.who.name, line)
 }
 
 // Stating a capacity always gets a plan, even if it's the same one.
@@ -654,13 +674,13 @@ fn Ship.send_readings(edit self, name: Name, timing: Timing, count: Int) {
     lines.add("{line}\n")
     @last_taken[name] = taken
     for wish in @wishes.filter(wish => wish.name == name and wish.status.starts_with("active")) {
+      @held[(wish.who, name)] = (taken, line)
       if @last_passed.get((wish.who, name)) is some(last) and last <= taken {
         is_early = 2 * (last + delivery(wish.request, planned) - taken) > planned
         if is_early and taken + planned <= last + wish.request.slowest { continue }
       }
 
-      @last_passed[(wish.who, name)] = taken
-      @expect_line(wish.who.name, line)
+      @expect_reading(wish, taken, line)
     }
   }
 
@@ -670,6 +690,7 @@ fn Ship.send_readings(edit self, name: Name, timing: Timing, count: Int) {
 fn Ship.withdraw(edit self, who: Scientist, name: Name) {
   @wishes.retain(wish => (wish.who, wish.name) != (who, name))
   @last_passed.swap_remove((who, name))
+  @held.swap_remove((who, name))
 }
 
 fn Ship.act(edit self, step: Step) {
@@ -713,11 +734,12 @@ fn Ship.act(edit self, step: Step) {
 
 fn is_notice(line: Str) -> Bool { line.starts_with("active") or line.starts_with("suspended") }
 
-// One change's notices follow its reply, in any order.
+// One change's notices come in any order, after its reply and before any readings that it releases.
 fn with_notices_sorted(text: Str) -> Text {
   var lines = text.lines()
   first = lines.find_where(is_notice) else lines.size
-  lines[first..].sort()
+  count = lines.count(is_notice)
+  lines[first..first + count].sort()
   lines.join("\n")
 }
 

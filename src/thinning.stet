@@ -26,12 +26,18 @@ pub fn is_due(request: Request, planned: Interval, last: Timestamp?, taken: Time
     result == (taken - at >= delivery_interval(request, planned))
   }
 
-  elapsed = taken - (last else return true)
+  previous = last else return true
+  elapsed = taken - previous
 
   // The clock was set back, or the last timestamp was wrong. Waiting for it could take forever.
   if elapsed < 0 { return true }
 
   // Half a planned interval of slack keeps a reading that's slightly early from being skipped.
   elapsed >= delivery_interval(request, planned) - planned / 2
-    or elapsed + planned > request.slowest
+    or not can_wait(request, planned, previous, taken)
+}
+
+// Whether the planned reading after the one at `taken` will come soon enough after `last`.
+pub fn can_wait(request: Request, planned: Interval, last: Timestamp, taken: Timestamp) -> Bool {
+  taken + planned - last <= request.slowest
 }
