@@ -119,8 +119,9 @@ rounded up to a millionth of a bit per second.
 - **Readings.** As it arrives, a reading is handed to the outbox of each scientist whose subscription
   to it is served, unless thinning holds it back, and to nobody else's. Thinning only does that if
   the current plan's next one will come within the slowest acceptable interval, and passes on punctual
-  readings at exactly the delivery interval. Remembering each scientist's last reading, releasing a
-  held one when the plan slows, and sending what's in the outbox, are only tested.
+  readings at exactly the delivery interval. A held reading is only released to the scientist it was
+  held for, while they're served. Remembering the last and the held readings, releasing one in time,
+  and sending what's in the outbox, are only tested.
 - **The gateway.** A connection only becomes the gateway after the token check has passed, and only
   the code for a gateway's connection changes the capacity or supplies readings. A capacity, a
   reading or a disconnection under any id but the current gateway's changes nothing. The token check

@@ -209,8 +209,25 @@ spec fn Broker.last_reading(self, id: ScientistId, measurement: MeasurementId) -
 // A reading is held back on the promise that the next will come in time. If a slower plan breaks
 // that promise, the reading is passed on after all.
 fn Broker.release_held_readings(edit self, edit tx: Tx, earlier: Plan) {
+  claim identical(self, Broker { ..old self, scientists: @scientists })
+
+  // It's only ever the one that was held for that scientist, and the plan still serves them.
+  claim before Broker.pass_on(_, _, id, measurement, line) {
+    (old self).held_reading(id, measurement) == line and any each in (old @schedule).subscriptions {
+      each.scientist == id
+        and each.request.measurement == measurement
+        and each.request.is_served_by((old @schedule).plan)
+    }
+  }
+
   schedule = copy @schedule
   for each in schedule.subscriptions {
+    invariant every other in schedule.subscriptions {
+      if @held_reading(other.scientist, other.request.measurement) is some(held) {
+        (old self).held_reading(other.scientist, other.request.measurement) == held
+      }
+    }
+
     Subscription { scientist, request, .. } = each
     planned = schedule.plan.interval(request.measurement) else continue
     promised = earlier.interval(request.measurement) else continue
@@ -221,6 +238,10 @@ fn Broker.release_held_readings(edit self, edit tx: Tx, earlier: Plan) {
       @pass_on(edit tx, scientist, request.measurement, line)
     }
   }
+}
+
+spec fn Broker.held_reading(self, id: ScientistId, measurement: MeasurementId) -> ReadingLine? {
+  @scientists.get(id)?.feeds.get(measurement)?.held
 }
 
 fn Broker.pass_on(
