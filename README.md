@@ -101,6 +101,8 @@ rounded up to a millionth of a bit per second.
 
 - **Capacity.** Counting one reading for each whole interval, over any length of time the plan fits
   in what the crew's reserve leaves of the stated capacity. If that's nothing, the plan sends nothing.
+  Every change to the plan makes it due to the gateway, whose connection is then handed the current
+  one. That the `plan` line spells it out correctly, and is sent, is only tested.
 - **Merging.** A measurement has one name and one place in the plan. It's only sent for a request
   that's served, and no faster than that request desires.
 - **Suspension.** A request is only suspended if no affordable plan could serve it without suspending

@@ -40,6 +40,12 @@ pub type Broker {
   scientists: Table<ScientistId, Scientist> = Table(),
   last_id: Int = 0,
 }
+  // The submersible is never left on an old plan: whatever changes it makes the new one due.
+  claim every method {
+    if @schedule.plan.slots != (old @schedule).plan.slots and @gateway is some(gateway) {
+      gateway.is_plan_due
+    }
+  }
 
 fn Broker.visit_tables(edit self, edit visitor: Visitor) {
   @scientists.visit_with_rows(edit visitor, Scientist.visit_tables)
@@ -183,11 +189,11 @@ pub fn Broker.fan_out(edit self, edit tx: Tx, id: GatewayId, reading: Reading) {
     Subscription { scientist, request, told } = each
     if request.measurement != reading.measurement or told is not some(:active(_)) { continue }
 
-    last = @scientists.at(scientist).feeds.get(reading.measurement)?.last
-    if thinning.is_due(request, planned, last, reading.taken) {
-      @pass_on(edit tx, scientist, reading.measurement, line)
+    if @scientists.at(scientist).feeds.get(reading.measurement)?.last is some(last)
+        and not thinning.is_due(request, planned, last, reading.taken) {
+      @set_feed(scientist, reading.measurement, Feed { last, held: line })
     } else {
-      @scientists.at_to_edit(scientist).feeds[reading.measurement].held = line
+      @pass_on(edit tx, scientist, reading.measurement, line)
     }
   }
 }
@@ -203,7 +209,7 @@ spec fn Broker.is_owed(self, subscription: Subscription, reading: Reading) -> Bo
 }
 
 spec fn Broker.last_reading(self, id: ScientistId, measurement: MeasurementId) -> Timestamp? {
-  @scientists.get(id)?.feeds.get(measurement)?.last
+  @feed(id, measurement)?.last
 }
 
 // A reading is held back on the promise that the next will come in time. If a slower plan breaks
@@ -241,7 +247,7 @@ fn Broker.release_held_readings(edit self, edit tx: Tx, earlier: Plan) {
 }
 
 spec fn Broker.held_reading(self, id: ScientistId, measurement: MeasurementId) -> ReadingLine? {
-  @scientists.get(id)?.feeds.get(measurement)?.held
+  @feed(id, measurement)?.held
 }
 
 fn Broker.pass_on(
@@ -251,12 +257,31 @@ fn Broker.pass_on(
   measurement: MeasurementId,
   line: ReadingLine,
 ) {
-  @scientists.at_to_edit(id).feeds[measurement] = Feed { last: line.taken }
+  @set_feed(id, measurement, Feed { last: line.taken })
   @tell(edit tx, id, line.text)
+}
+
+spec fn Broker.feed(self, id: ScientistId, measurement: MeasurementId) -> Feed? {
+  @scientists.get(id)?.feeds.get(measurement)
+}
+
+fn Broker.set_feed(edit self, id: ScientistId, measurement: MeasurementId, feed: Feed) {
+  claim every who: ScientistId, what: MeasurementId {
+    @feed(who, what)
+      == if who == id and what == measurement { feed } else { (old self).feed(who, what) }
+  }
+
+  @scientists.at_to_edit(id).feeds[measurement] = feed
 }
 
 // Returns the plan's line if the gateway hasn't had it yet.
 pub fn Broker.take_plan(edit self, id: GatewayId) -> Text? {
+  claim if old @gateway == Gateway { id, is_plan_due: true } {
+    succeeds and result == protocol.plan_line(@schedule.value)
+  } else {
+    identical(self, old self)
+  }
+
   if not @is_gateway(id) { fail Refusal.replaced }
   if not @has_gateway_news(id) { return none }
   @gateway = Gateway { id, is_plan_due: false }
