@@ -1,0 +1,72 @@
+#!/usr/bin/env python3
+"""A scientist whose machine vanishes gives up their share of the link in about a minute.
+
+This needs Linux and real time. Run it after `stet build`: slow/vanish.py tmp/main
+"""
+import ctypes
+import os
+import socket
+import struct
+import subprocess
+import sys
+import tempfile
+import time
+
+TOKEN = "0123456789abcdef0123456789abcdef"
+SO_ATTACH_FILTER = 26
+BPF_RETURN = 6
+
+
+class Client:
+    def __init__(self, port):
+        self.socket = socket.create_connection(("127.0.0.1", port), timeout=5)
+        self.lines = self.socket.makefile()
+
+    def send(self, line):
+        self.socket.sendall(f"{line}\n".encode())
+
+    def wait_for(self, prefix):
+        return next(line.strip() for line in self.lines if line.startswith(prefix))
+
+    def vanish(self):
+        """From now on this socket drops every packet, so the broker's go unanswered."""
+        drop_all = ctypes.create_string_buffer(struct.pack("HBBI", BPF_RETURN, 0, 0, 0))
+        program = struct.pack("HP", 1, ctypes.addressof(drop_all))
+        self.socket.setsockopt(socket.SOL_SOCKET, SO_ATTACH_FILTER, program)
+
+
+def check(port, names):
+    gateway = Client(port)
+    gateway.send(f"gateway {TOKEN} 2000")
+    scientists = {name: Client(port) for name in names}
+    for name, scientist in scientists.items():
+        scientist.send(f"subscribe {name} 1000 1000")
+        scientist.wait_for("active")
+
+    time.sleep(1)  # Until all that they've been sent is acknowledged.
+    scientists["gone.busy"].vanish()
+    for second in range(75):
+        gateway.send(f"reading gone.busy {second * 1000} 1")
+        time.sleep(1)
+
+    gateway.send("capacity 3000")
+    plan = gateway.wait_for("plan 3000")
+    assert plan == "plan 3000", plan
+
+
+def main():
+    names = ["gone.busy"]
+    with tempfile.NamedTemporaryFile("w") as catalog:
+        catalog.writelines(f"{name} 100\n" for name in names)
+        catalog.flush()
+        options = ["--listen", "127.0.0.1:0", "--catalog", catalog.name, "--crew-reserve", "1000"]
+        settings = {**os.environ, "GATEWAY_TOKENS": f"ship:{TOKEN}"}
+        broker = subprocess.Popen([sys.argv[1], *options], env=settings, stdout=subprocess.PIPE)
+        try:
+            check(int(broker.stdout.readline().split(b":")[-1]), names)
+        finally:
+            broker.kill()
+            broker.wait()
+
+
+main()
