@@ -1,5 +1,6 @@
 #!/usr/bin/env python3
-"""A scientist whose machine vanishes gives up their share of the link in about a minute.
+"""A scientist whose machine vanishes gives up their share of the link in about a minute, and one
+who's only silent keeps theirs.
 
 This needs Linux and real time. Run it after `stet build`: slow/vanish.py tmp/main
 """
@@ -45,17 +46,20 @@ def check(port, names):
 
     time.sleep(1)  # Until all that they've been sent is acknowledged.
     scientists["gone.busy"].vanish()
+    scientists["gone.quiet"].vanish()
     for second in range(75):
         gateway.send(f"reading gone.busy {second * 1000} 1")
+        gateway.send(f"reading here.busy {second * 1000} 1")
         time.sleep(1)
 
     gateway.send("capacity 3000")
     plan = gateway.wait_for("plan 3000")
-    assert plan == "plan 3000", plan
+    assert plan == "plan 3000 here.busy=1000 here.quiet=1000", plan
 
 
 def main():
-    names = ["gone.busy"]
+    # TCP finds a lost peer in one way while there's data to send, and in another when there's none.
+    names = ["gone.busy", "gone.quiet", "here.busy", "here.quiet"]
     with tempfile.NamedTemporaryFile("w") as catalog:
         catalog.writelines(f"{name} 100\n" for name in names)
         catalog.flush()
