@@ -50,8 +50,9 @@
 - If an interval changes several times before a scientist can be sent it, they may get only the
   latest. Every suspension is sent.
 - A scientist who falls 256 KB behind gets what was queued and then `error too-slow`. One who reads
-  nothing for a minute once their socket's buffers are full is disconnected. Their subscriptions end
-  then.
+  nothing for a minute once their own machine's buffer is full is disconnected. Their subscriptions
+  end then.
+- A scientist whose machine stops answering is disconnected after one to two minutes.
 - There's room for 200 scientists, with 100 subscriptions each. The gateway isn't one of the 200.
 - A connection has a minute to send the whole of its first line. After that a scientist may stay
   silent, even partway through a line, and their blank lines are ignored.

@@ -147,6 +147,5 @@ Also only tested:
   and loses their share of the link.
 - The largest sizes: 1000 measurements, and 200 scientists with 100 subscriptions each. There a new
   capacity is answered in about 10 ms.
-
-Neither proved nor tested: noticing a scientist whose machine vanishes without closing its connection.
-That's left to TCP, which takes minutes, and they keep their share of the link until then.
+- That a scientist whose machine vanishes loses their share. That takes real time, so `stet test`
+  leaves it out. Run `slow/vanish.py tmp/main` after `stet build`.

@@ -1,5 +1,7 @@
 // A scientist's connection. Their subscriptions last as long as it does.
+import net
 import shared_state
+import sockets { OptionValue, SocketOption }
 import server/listener
 import ./broker { Shared }
 import ./protocol { Refusal }
@@ -15,9 +17,10 @@ fn leave(id: ScientistId) {
 pub fn serve(edit connection: listener.Connection, first_words: [Text]) {
   session = Session { id: shared_state.change(Shared, (state, _) => state.join()) }
 
-  // A scientist may only listen, or pause while typing a line. TCP keepalive drops a dead one.
+  // A scientist may only listen, or pause while typing a line.
   connection.idle_timeout = forever
   connection.read_timeout = forever
+  drop_if_unreachable(connection.socket)
   run(edit connection, session.id, first_words)
   loop {
     (news, is_too_slow) = shared_state.change(Shared, (state, _) => state.take_news(session.id))
@@ -32,6 +35,22 @@ pub fn serve(edit connection: listener.Connection, first_words: [Text]) {
     ) else continue
 
     run(edit connection, session.id, protocol.split(line))
+  }
+}
+
+// By default, TCP takes up to a quarter of an hour to give up on a machine that has vanished. The
+// probes are for a scientist who isn't being sent anything.
+const tcp_options: List<(SocketOption, OptionValue)> = [
+  (:user_timeout, :time(60s)),
+  (:keepalive_idle, :time(30s)),
+  (:keepalive_interval, :time(5s)),
+]
+
+fn drop_if_unreachable(socket: net.Conn) {
+  for (option, value) in tcp_options {
+    if Sockets.set_option(socket, option, value) is :failed(reason) {
+      Log.line("can't set {option} on a scientist's connection: {reason}")
+    }
   }
 }
 
