@@ -121,9 +121,9 @@ test "nobody becomes the gateway without its token, which isn't logged" with sce
   })
 }
 
-// Sends a line on a new connection from a public address, and returns the start of the reply.
-fn send_from_outside(text: Str) -> Text {
-  fake_net.at(fake_net.nth_address(1))
+// Sends a line on a new connection from this address, and returns the start of the reply.
+fn send_from(address: Str, text: Str) -> Text {
+  fake_net.at(address)
   socket = net.connect("127.0.0.1", 8090) catch e { panic("can't connect: {e}") }
   var reply = List<u8>()
   _ = Net.write(socket, text)
@@ -133,19 +133,28 @@ fn send_from_outside(text: Str) -> Text {
 
 test "an outsider who keeps guessing is told to try later, which doesn't lock the gateway out"
     with scenarios {
+  address = fake_net.nth_address(1)
   with_broker(() => {
     _ = send("ann", "subscribe depth 1000 1000\n")
     for _ in 0..30 {
-      expect send_from_outside("gateway guess 9000\n") == "error bad-token\n"
+      expect send_from(address, "gateway guess 9000\n") == "error bad-token\n"
     }
 
-    expect send_from_outside("gateway guess 9000\n") == "error try-later\n"
+    expect send_from(address, "gateway guess 9000\n") == "error try-later\n"
     expect receive("ann") == ""
 
     wait(2s)
-    expect send_from_outside("gateway guess 9000\n") == "error bad-token\n"
-    expect send_from_outside("gateway guess 9000\n") == "error try-later\n"
-    expect send_from_outside("gateway {token} 2000\n") == "plan 2000 depth=1000\n"
+    expect send_from(address, "gateway guess 9000\n") == "error bad-token\n"
+    expect send_from(address, "gateway guess 9000\n") == "error try-later\n"
+    expect send_from(address, "gateway {token} 2000\n") == "plan 2000 depth=1000\n"
+  })
+}
+
+test "someone on board can't go on guessing a short token" with scenarios {
+  with_custom_broker("6500", catalog_text, () => {
+    for guess in 6470..6500 { _ = send_from("192.168.1.20", "gateway {guess} 9000\n") }
+    expect send_from("192.168.1.20", "gateway 6500 9000\n") == "error try-later\n"
+    expect send_from("192.168.1.2", "gateway 6500 2000\n") == "plan 2000\n"
   })
 }
 
