@@ -131,9 +131,9 @@ fn send_from(address: Str, text: Str) -> Text {
   reply.utf8_lossy()
 }
 
-test "an outsider who keeps guessing is told to try later, which doesn't lock the gateway out"
+test "anyone who keeps guessing is told to try later, which doesn't lock the gateway out"
     with scenarios {
-  address = fake_net.nth_address(1)
+  address = each("8.8.8.8", "10.0.0.7", "172.16.0.7", "169.254.0.7", "127.0.0.1", "fd00::7", "::1")
   with_broker(() => {
     _ = send("ann", "subscribe depth 1000 1000\n")
     for _ in 0..30 {
