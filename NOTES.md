@@ -56,5 +56,6 @@
 - There's room for 200 scientists, with 100 subscriptions each. The gateway isn't one of the 200.
 - A connection has a minute to send the whole of its first line. After that a scientist may stay
   silent, even partway through a line, and their blank lines are ignored.
-- After 30 wrong tokens, a public address gets `try-later`, with one more try every 2 seconds. Local
-  and private addresses aren't limited, and nor is a token of 16 bytes or more, so use a random one.
+- After 30 tries with a token under 16 bytes, an address gets `try-later`, with one more try every
+  2 seconds. A longer token is always checked, so that guessers can't lock the gateway out. Use a
+  random one.

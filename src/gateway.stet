@@ -4,12 +4,17 @@ import tasks
 import server/auth_throttle
 import server/config
 import server/listener
+import server/rate
 import ./broker { GatewayId, Shared }
 import ./protocol { Refusal }
 
 // Well under an outbox's size, so that a backlog of readings can't overflow one before its
 // scientist's task has had a turn.
 const bytes_between_pauses = 32 << 10
+
+// auth_throttle has the same limit, but only for public addresses, and a ship's are private.
+const short_token_tries = rate.Rate { name: "short tokens", n: 1, per: 2s, burst: 30 }
+const long_token_size = 16
 
 // However the connection ends, its session is dropped, and the link then counts as down.
 unique type Session { id: GatewayId } cleanup disconnect(id)
@@ -20,6 +25,11 @@ fn disconnect(id: GatewayId) {
 
 // Serves a connection whose first line was `gateway TOKEN CAPACITY`.
 pub fn serve(edit connection: listener.Connection, token: Str, stated: Str, tokens: config.Tokens) {
+  if token.size < long_token_size
+      and not rate.spend(short_token_tries, "{connection.source()}", 1) {
+    fail Refusal.try_later
+  }
+
   match auth_throttle.verify_token_text(connection.socket, token, tokens) {
     :valid(name) => Log.line("gateway {name} signed in")
     :invalid => fail Refusal.bad_token
