@@ -413,6 +413,7 @@ test "thinning follows the plan as it changes, and readings stop at an unsubscri
 
 test "when the plan slows, a reading that was held back goes out if the next would be too late"
     with scenarios {
+  is_fade = each(false, true)
   with_broker(() => {
     _ = connect_gateway(2000)
     _ = send("ann", "subscribe depth 5000 5000\n")
@@ -420,8 +421,13 @@ test "when the plan slows, a reading that was held back goes out if the next wou
     _ = send("link", readings("depth", [0, 1, 2, 3, 4]))
     expect receive("ann") == readings("depth", [0])
 
-    close("bo")
-    expect receive("link") == "plan 2000 depth=5000\n"
+    if is_fade {
+      expect send("link", "capacity 1020\n") == "plan 1020 depth=5000\n"
+    } else {
+      close("bo")
+      expect receive("link") == "plan 2000 depth=5000\n"
+    }
+
     expect receive("ann") == readings("depth", [4])
     _ = send("link", readings("depth", [9]))
     expect receive("ann") == readings("depth", [9])
@@ -587,6 +593,7 @@ type Ship {
   capacity: Capacity? = none,
   gateway_count: Int = 0,
   plan: Text = "",
+  is_plan_due: Bool = false,
   last_taken: Map<Name, Int> = Map(),
   last_passed: Map<(Scientist, Name), Int> = Map(),
   held: Map<(Scientist, Name), (Int, Text)> = Map(),
@@ -625,7 +632,8 @@ fn Ship.replan(edit self) {
   entries = Name.all.filter_map(name => plan.interval(Int(name)).map(ms => " {name}={ms}"))
   line = "plan {@capacity else 0}{entries.join("")}"
   expect is_affordable(line)
-  if line != @plan and @capacity is not none { @expect_line(@link(), line) }
+  if (line != @plan or @is_plan_due) and @capacity is not none { @expect_line(@link(), line) }
+  @is_plan_due = false
   earlier = Name.all.map(name => @planned(name))
   @plan = line
 
@@ -662,7 +670,7 @@ fn Ship.expect_reading(edit self, wish: Wish, taken: Int, line: Str) {
 fn Ship.state_capacity(edit self, command: Str, capacity: Capacity) {
   @send(@link(), "{command} {capacity}\n")
   @capacity = capacity
-  @plan = ""
+  @is_plan_due = true
 }
 
 fn Ship.send_readings(edit self, name: Name, timing: Timing, count: Int) {
