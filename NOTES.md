@@ -13,6 +13,17 @@
 - **What does a measurement cost?** A catalog file gives the bits that one reading takes on the
   link, framing included. Capacity is compared with the plan's average rate, so the gateway has to
   queue readings that fall due together.
+- **Can the gateway interleave readings?** It's assumed to. A 16,000-bit reading takes 80 s at
+  200 bit/s, and if others have to wait behind it, they're late though their status is `active`. The
+  alternative is to suspend requests that couldn't stand that wait.
+- **Does sending a plan down the link cost capacity?** It isn't counted, and plans aren't rationed,
+  though one can be 42 KB and any subscribe can make a new one. The alternative is a reserve for
+  them, or a least time between plans.
+- **How evenly should equals be slowed?** What a common factor leaves over goes to the oldest. Beside
+  a far costlier request, one of two like requests can have its desired interval while the other is
+  four times slower. The alternative is to share that room too.
+- **Should a token under 16 bytes stop the broker?** It only logs a warning. Guesses are limited, but
+  one address could still try every four-digit token in six hours.
 
 ## Rules that must always hold
 
@@ -54,6 +65,7 @@
   end then.
 - A scientist whose machine stops answering is disconnected after one to two minutes.
 - There's room for 200 scientists, with 100 subscriptions each. The gateway isn't one of the 200.
+- Closing just the sending side of a connection ends it, and its subscriptions.
 - A connection has a minute to send the whole of its first line. After that a scientist may stay
   silent, even partway through a line, and their blank lines are ignored.
 - After 30 tries with a token under 16 bytes, an address gets `try-later`, with one more try every

@@ -76,6 +76,8 @@ The gateway is sent `plan CAPACITY NAME=INTERVAL …` whenever it states a capac
 Each plan replaces the last. The gateway should ignore one that names an older capacity, since a new
 one is on its way, and should stop the reporting while it isn't connected. A measurement's next reading
 is due one interval after its last, so a new plan shouldn't restart the submersible's timers.
+The gateway has to keep reading, and act only on the latest plan. Once unread plans have filled its
+socket, the broker stops reading its lines, and drops it after a minute.
 
 A refused line gets `error CODE`. The connection stays open after `unknown-measurement`,
 `bad-interval`, `bad-importance`, `bad-timestamp`, `not-subscribed` and `too-many-subscriptions`. It's
@@ -89,7 +91,8 @@ closed after `bad-line`, `line-too-long`, `bad-token`, `try-later`, `bad-capacit
 2. Requests are admitted at their slowest intervals, the most important first and then the oldest.
    One that doesn't fit is suspended.
 3. What's left brings `high` requests toward their desired intervals, then `normal`, then `low`. If a
-   level doesn't fit, all of its requests are slowed by the same factor.
+   level doesn't fit, its requests are slowed by the least common factor that does. The room that
+   rounding leaves goes to the oldest first, so a cheap request may end up much faster than its equal.
 4. Each scientist gets every nth reading, for the largest n that isn't slower than they desire, or
    every reading if the plan is slower than that. If the plan then slows so that their next reading
    would come too late, they're sent the latest one that was skipped.
@@ -108,8 +111,8 @@ rounded up to a millionth of a bit per second.
 - **Suspension.** A request is only suspended if no affordable plan could serve it without suspending
   one that's more important, or as important and older.
 - **Slowing.** The plan is only slower than a served request desires if no affordable plan could
-  speed it up without suspending someone, or slowing a request that's at least as important. That
-  equals are slowed by the same factor is only tested.
+  speed it up without suspending someone, or slowing a request that's at least as important. How
+  equals share the slowing is only tested.
 - **Subscriptions.** The plan is always the planner's answer for the current subscriptions and
   capacity. Subscribing adds or replaces just that request, unsubscribing removes just that one, and
   a scientist who leaves has none left. That each command and each closed connection leads to the
@@ -146,6 +149,6 @@ Also only tested:
 - Takeovers, timeouts, races between clients, and that a scientist who stops reading holds up nobody
   and loses their share of the link.
 - The largest sizes: 1000 measurements, and 200 scientists with 100 subscriptions each. There a new
-  capacity is answered in about 10 ms.
+  capacity is answered in about 10 ms, or up to about 0.6 s while every scientist is sending commands.
 - That a scientist whose machine vanishes loses their share. That takes real time, so `stet test`
   leaves it out. Run `slow/vanish.py tmp/main` after `stet build`.

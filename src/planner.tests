@@ -64,6 +64,14 @@ test "equally important requests are slowed by the same factor" {
   expect intervals(30, requests) == [5000, 10_000, 0]
 }
 
+test "room that's too little for a smaller common factor goes to the oldest of equals" {
+  requests = [request(depth, 1000, 9000), request(temp, 1000, 9000), request(sonar, 25, 9000)]
+  expect intervals(10_050, requests) == [4000, 4000, 100]
+
+  // Below a factor of 3.961, sonar would go every 99 ms, which doesn't fit.
+  expect intervals(10_125, requests) == [1003, 3953, 100]
+}
+
 test "one that has reached its slowest interval leaves the rest of the slowing to the others" {
   expect intervals(100, [request(depth, 1000, 1250), request(temp, 1000, 9000)]) == [1250, 5000, 0]
 }
