@@ -177,8 +177,8 @@ pub fn Broker.fan_out(edit self, edit tx: Tx, id: GatewayId, reading: Reading) {
     // Nobody has two subscriptions to it, so nobody's last reading changes before their turn.
     invariant every later in schedule.subscriptions[at..] {
       if later.request.measurement == reading.measurement {
-        @last_reading(later.scientist, reading.measurement)
-          == (old self).last_reading(later.scientist, reading.measurement)
+        @feed(later.scientist, reading.measurement)
+          == (old self).feed(later.scientist, reading.measurement)
       }
     }
 
@@ -188,6 +188,9 @@ pub fn Broker.fan_out(edit self, edit tx: Tx, id: GatewayId, reading: Reading) {
 
     Subscription { scientist, request, told } = each
     if request.measurement != reading.measurement or told is not some(:active(_)) { continue }
+    prove every later in schedule.subscriptions[at + 1..] {
+      if later.request.measurement == reading.measurement { later.scientist != scientist }
+    }
 
     if @scientists.at(scientist).feeds.get(reading.measurement)?.last is some(last)
         and not thinning.is_due(request, planned, last, reading.taken) {
@@ -202,14 +205,10 @@ pub fn Broker.fan_out(edit self, edit tx: Tx, id: GatewayId, reading: Reading) {
 spec fn Broker.is_owed(self, subscription: Subscription, reading: Reading) -> Bool {
   Subscription { scientist, request, .. } = subscription
   planned = @schedule.plan.slots[request.measurement].interval else return false
-  last = @last_reading(scientist, reading.measurement)
+  last = @feed(scientist, reading.measurement)?.last
   request.measurement == reading.measurement
     and planned <= request.slowest
     and thinning.is_due(request, planned, last, reading.taken)
-}
-
-spec fn Broker.last_reading(self, id: ScientistId, measurement: MeasurementId) -> Timestamp? {
-  @feed(id, measurement)?.last
 }
 
 // A reading is held back on the promise that the next will come in time. If a slower plan breaks
