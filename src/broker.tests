@@ -24,6 +24,36 @@ test "a replaced gateway can't state the capacity, supply a reading or take the 
   expect broker.take_news(ann) == ("reading depth 0 1\n", false)
 }
 
+test "the most that one change can release fits in an outbox" {
+  count = max_subscriptions_each
+  sensors = catalog.parse(List.filled_by(count, i => "m{i.zero_pad(31)} 1\n").join(""))
+  var broker = Broker { schedule: Frozen.of(Schedule(sensors, 0)) }, tx = Tx.for_test()
+  gateway = broker.connect_gateway(edit tx, 1_000_000)
+  (ann, bo) = (broker.join(), broker.join())
+  value = "f".repeat(protocol.max_line_size - "reading  0 ".size - 32)
+  for measurement in 0..count {
+    for (id, ms) in [(ann, 5), (bo, 2)] {
+      broker.subscribe(edit tx, id, Request {
+        measurement,
+        desired: ms,
+        slowest: ms,
+        importance: :low,
+      })
+    }
+
+    for taken in [0, 2] {
+      broker.fan_out(edit tx, gateway, Reading { measurement, taken, value })
+    }
+
+    _ = broker.take_news(ann)
+  }
+
+  broker.leave(edit tx, bo)
+  (news, is_too_slow) = broker.take_news(ann)
+  expect not is_too_slow
+  expect news.count("reading ") == count
+}
+
 type Seat = Int where 0 <= it <= 2
 type Milliseconds = Int where 1 <= it <= 30
 type Budget = Int where 0 <= it <= 300
