@@ -60,7 +60,7 @@
   submersible, may reach a scientist more often than they were told.
 - If an interval changes several times before a scientist can be sent it, they may get only the
   latest. Every suspension is sent.
-- A scientist who falls 256 KB behind gets what was queued and then `error too-slow`. One who reads
+- A scientist who falls 512 KB behind gets what was queued and then `error too-slow`. One who reads
   nothing for a minute once their own machine's buffer is full is disconnected. Their subscriptions
   end then.
 - A scientist whose machine stops answering is disconnected after one to two minutes.

@@ -4,7 +4,7 @@ import shared_state { SharedState, Table, Tx, Visitor }
 import tasks
 import ./catalog { Catalog, MeasurementId }
 import ./outbox { Outbox }
-import ./plan { BitsPerSecond, Interval, Plan }
+import ./plan { BitsPerSecond, Plan }
 import ./planner { Request }
 import ./protocol { Reading, Refusal }
 import ./schedule { Notice, Schedule, ScientistId, Subscription }
@@ -31,6 +31,10 @@ data Scientist { outbox: Outbox = Outbox(), feeds: Map<MeasurementId, Feed> = Ma
 // latest that thinning has held back since.
 data Feed { last: Timestamp, held: ReadingLine? = none }
 data ReadingLine { taken: Timestamp, text: Frozen<Text> }
+
+fn Feed.holding(self, line: ReadingLine) -> Feed {
+  if @held is some(held) and held.taken > line.taken { self } else { Feed { ..self, held: line } }
+}
 
 fn Scientist.visit_tables(edit self, edit visitor: Visitor) { @outbox.visit_tables(edit visitor) }
 
@@ -192,9 +196,9 @@ pub fn Broker.fan_out(edit self, edit tx: Tx, id: GatewayId, reading: Reading) {
       if later.request.measurement == reading.measurement { later.scientist != scientist }
     }
 
-    if @scientists.at(scientist).feeds.get(reading.measurement)?.last is some(last)
-        and not thinning.is_due(request, planned, last, reading.taken) {
-      @set_feed(scientist, reading.measurement, Feed { last, held: line })
+    if @scientists.at(scientist).feeds.get(reading.measurement) is some(feed)
+        and not thinning.is_due(request, planned, feed.last, reading.taken) {
+      @set_feed(scientist, reading.measurement, feed.holding(line))
     } else {
       @pass_on(edit tx, scientist, reading.measurement, line)
     }

@@ -489,7 +489,7 @@ test "a scientist who stops reading is cut off, and holds up nobody" with scenar
     _ = receive("link")
 
     var sent = ""
-    for batch in 0..10 {
+    for batch in 0..20 {
       lines =
         List.filled_by(10, i => "reading depth {(batch * 10 + i) * 1000} {"f".repeat(4000)}\n")
       expect send("link", lines.join("")) == ""
@@ -507,7 +507,7 @@ test "a scientist who stops reading is cut off, and holds up nobody" with scenar
 
 test "a scientist who reads nothing for a minute is dropped, and their share goes to another"
     with scenarios {
-  count = each(30, 100)  // Too much for their socket, and then for their outbox as well.
+  count = each(30, 200)  // Too much for their socket, and then for their outbox as well.
   with_broker(() => {
     _ = connect_gateway(1100)
     _ = send("stuck", "subscribe depth 1000 1000\n")
@@ -702,7 +702,8 @@ fn Ship.send_readings(edit self, name: Name, timing: Timing, count: Int) {
     lines.add("{line}\n")
     @last_taken[name] = taken
     for wish in @wishes.filter(wish => wish.name == name and wish.status.starts_with("active")) {
-      @held[(wish.who, name)] = (taken, line)
+      edit held = @held.get_or_insert((wish.who, name), (taken, line))
+      if taken >= held.0 { held = (taken, line) }
       if @last_passed.get((wish.who, name)) is some(last) and last <= taken {
         is_early = 2 * (last + delivery(wish.request, planned) - taken) > planned
         if is_early and taken + planned <= last + wish.request.slowest { continue }

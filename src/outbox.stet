@@ -5,7 +5,8 @@ import ./plan { Interval }
 import ./protocol
 import ./schedule { Status }
 
-const max_size = 256 << 10
+// One change may release a reading of the longest size for each of 100 subscriptions.
+const max_size = 512 << 10
 
 pub type Outbox {
   // One change can add to every outbox, so it mustn't have to copy what they already hold.
