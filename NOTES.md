@@ -2,26 +2,6 @@
 
 ## Open questions about the spec
 
-- **Is the crew's share an amount or a fraction?** It's taken as a fixed number of bits per second,
-  because the crew needs no less when the link gets worse. When the link carries less than that,
-  science gets nothing.
-- **Who says what's important?** Each scientist does, for each subscription: `high`, `normal` or
-  `low`. Scientists don't sign in, so this trusts everyone who can reach the port.
-- **Should an important request keep its desired interval at the price of suspending a less
-  important one?** It doesn't. Suspension is the last resort, after everyone has been slowed to
-  their slowest acceptable interval.
-- **What does a measurement cost?** A catalog file gives the bits that one reading takes on the
-  link, framing included. Capacity is compared with the plan's average rate, so the gateway has to
-  queue readings that fall due together.
-- **Can the gateway interleave readings?** It's assumed to. A 16,000-bit reading takes 80 s at
-  200 bit/s, and if others have to wait behind it, they're late though their status is `active`. The
-  alternative is to suspend requests that couldn't stand that wait.
-- **Does sending a plan down the link cost capacity?** It isn't counted, and plans aren't rationed,
-  though one can be 42 KB and any subscribe can make a new one. The alternative is a reserve for
-  them, or a least time between plans.
-- **How evenly should equals be slowed?** What a common factor leaves over goes to the oldest. Beside
-  a far costlier request, one of two like requests can have its desired interval while the other is
-  four times slower. The alternative is to share that room too.
 - **Should a token under 16 bytes stop the broker?** It only logs a warning. Guesses are limited, but
   one address could still try every four-digit token in six hours.
 
@@ -41,6 +21,16 @@
 
 ## Other rules
 
+- The crew's share is a fixed number of bits per second. When the link carries less than that,
+  science gets nothing.
+- Each scientist states their own importance, for each subscription. Everyone on the ship's network
+  is trusted.
+- Suspension is the last resort, even if an important request has to slow to its slowest interval.
+- The catalog gives a reading's cost, framing included, and capacity is compared with the plan's
+  average rate. So the gateway has to queue readings that fall due together.
+- The link has to interleave readings. No request is suspended for having to wait behind a large one.
+- Sending a plan isn't counted against the capacity, which is what the link carries up to the ship.
+- What the common factor leaves over goes to the oldest of equals, since that makes nobody slower.
 - A catalog has 1 to 1000 lines of `NAME BITS`, and `#` starts a comment. A name is up to 32 letters,
   digits, `_`, `-` or `.`, and its case matters. A reading takes 1 to 16,000 bits.
 - A bad option or catalog, or a missing GATEWAY_TOKENS, stops the broker with exit code 2.

@@ -79,6 +79,11 @@ is due one interval after its last, so a new plan shouldn't restart the submersi
 The gateway has to keep reading, and act only on the latest plan. Once unread plans have filled its
 socket, the broker stops reading its lines, and drops it after a minute.
 
+The link has to interleave readings, so that small ones go up while a large one is still on its way.
+The broker only fits the plan's average rate to the capacity. On a link that sends one reading at a
+time, a 16,000-bit one takes 80 s at 200 bit/s, and those behind it can come later than their slowest
+intervals. Their scientists are still told `active`, and get no warning.
+
 A refused line gets `error CODE`. The connection stays open after `unknown-measurement`,
 `bad-interval`, `bad-importance`, `bad-timestamp`, `not-subscribed` and `too-many-subscriptions`. It's
 closed after `bad-line`, `line-too-long`, `bad-token`, `try-later`, `bad-capacity`, `replaced`, `full`,
