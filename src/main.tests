@@ -2,7 +2,9 @@
 import fake_net
 import net
 import tasks
-import server/scenarios { checkpoint, close, send_sigterm, wait, write_bytes }
+import server/scenarios {
+  HostProcess, checkpoint, close, send_sigterm, start_command, wait, write_bytes,
+}
 import ./planner
 
 const token = "0123456789abcdef0123456789abcdef"
@@ -118,6 +120,65 @@ test "nobody becomes the gateway without its token, which isn't logged" with sce
     expect send_last("mal", "capacity 9000\n") == "error bad-line\n"
     expect send("link", "capacity 2000\n") == "plan 2000\n"
     expect since.places_reached(token) == []
+  })
+}
+
+// Starts the broker with this as GATEWAY_TOKENS, and runs the scene whether or not it's refused.
+fn with_tokens(setting: Str, scene: fn(HostProcess)) {
+  scenarios.run(
+    main,
+    autostart: false,
+    settings: ["GATEWAY_TOKENS={setting}"],
+    files: [("catalog.txt", catalog_text)],
+    () => {
+      process = start_command("--listen 127.0.0.1:8090 --catalog catalog.txt --crew-reserve 1000")
+      wait(1s)
+      scene(process)
+    },
+  )
+}
+
+fn expect_refused(process: HostProcess) {
+  expect process.exit_code() == 2
+  expect process.stdout() == ""
+  for words in ["GATEWAY_TOKENS", "16 to 4,077 bytes", "printable ASCII", "no spaces"] {
+    expect process.stderr().contains(words)
+  }
+}
+
+test "a token that can't sign in or can be guessed stops the broker, which shows no token or name"
+    with scenarios {
+  setting = each(
+    "ship:correct horse battery staple",
+    `{"correct horse battery staple":"ship"}`,
+    "ship:しんかい6500-よこすか-2027",
+    "ship:0123456789abcde",
+    "ship:" + "a".repeat(4078),
+    "ship:" + "a".repeat(5000),
+    "ship:0123456789abcdef,spare:6500",
+    "0123456789abcdef0123456789abcdef:ship",
+    `{}`,
+    `{"6500":"ship"}`,
+  )
+  with_tokens(setting, process => {
+    expect_refused(process)
+    for part in ["ship", "spare", "horse", "6500", "0123456789", "aaaa"] {
+      expect not process.stderr().contains(part)
+    }
+  })
+}
+
+test "the shortest and the longest tokens sign in, as does each of several" with scenarios {
+  (setting, secret, capacity) = each(
+    ("ship:0123456789abcdef", "0123456789abcdef", 1200),
+    ("ship:" + "a".repeat(4077), "a".repeat(4077), 1_000_000_000),
+    ("ship:0123456789abcdef,spare:fedcba9876543210", "0123456789abcdef", 1200),
+    ("ship:0123456789abcdef,spare:fedcba9876543210", "fedcba9876543210", 1200),
+    (`{"0123456789,bcdef":"ship"}`, "0123456789,bcdef", 1200),
+  )
+  with_tokens(setting, _ => {
+    expect send("link", "gateway {secret} {capacity}\n") == "plan {capacity}\n"
+    expect send_last("eve", "gateway 6500 1200\n") == "error bad-token\n"
   })
 }
 
