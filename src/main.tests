@@ -1,5 +1,6 @@
 // These tests run the real main on a simulated network and clock.
 import fake_net
+import json
 import net
 import tasks
 import server/scenarios {
@@ -180,6 +181,65 @@ test "the shortest and the longest tokens sign in, as does each of several" with
     expect send("link", "gateway {secret} {capacity}\n") == "plan {capacity}\n"
     expect send_last("eve", "gateway 6500 1200\n") == "error bad-token\n"
   })
+}
+
+// Whatever tokens the broker is given, either each signs in, or it's refused for breaking the rule
+// in README.md.
+fn check_tokens(secrets: [Text], prefers_json: Bool, capacity: Int) {
+  is_json = prefers_json or secrets.is_empty() or secrets.any(it => it.has(',') or it.has('"'))
+  setting = if is_json {
+    json.encode(Map.of(secrets, secret => (secret, "yokosuka")))
+  } else {
+    secrets.map(secret => "yokosuka:{secret}").join(",")
+  }
+
+  is_allowed = not secrets.is_empty()
+    and secrets.all(it => 16 <= it.size <= 4077 and it.bytes.all(byte => 32 < byte < 127))
+  with_tokens(setting, process => {
+    if is_allowed {
+      for i, secret in secrets {
+        expect send("link {i}", "gateway {secret} {capacity}\r\n") == "plan {capacity}\n"
+      }
+    } else {
+      expect_refused(process)
+      expect not process.stderr().contains("yokosuka")
+    }
+
+    expect not (process.stdout() + process.stderr()).contains("zzzz")
+  })
+}
+
+test "every character in a token either signs in or stops the broker" with scenarios {
+  odd = Char(u8(each(1..=128)))
+  check_tokens(["{odd}zzzzzzzz{odd}zzzzzzzz{odd}"], each(false, true), 1200)
+}
+
+table TokenSize | bytes: Int {
+  usual         | 32
+  shortest      | 16
+  longest       | 4077
+  too_short     | 15
+  too_long      | 4078
+  huge          | 20_000
+}
+
+data DrawnToken { size: TokenSize, odd: Char?, place: u16 }
+type DrawnTokens = List<DrawnToken> where it.size <= 3
+
+test "if the broker starts, every token that it was given signs in, and none is short" (
+  drawn: DrawnTokens,
+  prefers_json: Bool,
+  capacity: plan.BitsPerSecond,
+) with scenarios {
+  var secrets = List<Text>()
+  for i, each in drawn {
+    odd = each.odd.map(char => "{char}") else ""
+    var secret = "{i}".pad_end(each.size.bytes - odd.size, 'z')
+    secret.insert(each.place % (secret.size + 1), odd)
+    secrets.push(secret)
+  }
+
+  check_tokens(secrets, prefers_json, capacity)
 }
 
 // Sends a line on a new connection from this address, and returns the start of the reply.
