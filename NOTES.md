@@ -1,10 +1,5 @@
 # Notes
 
-## Open questions about the spec
-
-- **Should a token under 16 bytes stop the broker?** It only logs a warning. Guesses are limited, but
-  one address could still try every four-digit token in six hours.
-
 ## Rules that must always hold
 
 1. The plan never asks for more than the link's stated capacity, and never touches the crew's share.
@@ -18,6 +13,9 @@
    no reading is held back if the next planned one would come too late for me.
 6. Only the gateway can state the capacity or supply readings.
 7. A scientist who stops reading, or disappears, doesn't hold up anyone else.
+8. If the broker starts, every token that it was given can sign in, with any valid capacity, and
+   none is under 16 bytes.
+9. Nothing that the broker prints or sends gives a token away.
 
 ## Other rules
 
@@ -33,7 +31,8 @@
 - What the common factor leaves over goes to the oldest of equals, since that makes nobody slower.
 - A catalog has 1 to 1000 lines of `NAME BITS`, and `#` starts a comment. A name is up to 32 letters,
   digits, `_`, `-` or `.`, and its case matters. A reading takes 1 to 16,000 bits.
-- A bad option or catalog, or a missing GATEWAY_TOKENS, stops the broker with exit code 2.
+- A bad option or catalog stops the broker with exit code 2. So does a missing or bad GATEWAY_TOKENS,
+  including one with a short token. That message is the same whatever was wrong with the setting.
 - Each measurement's cost is rounded up to a millionth of a bit per second, so a plan that would fit
   to the last fraction may be a little slower, or leave a request out.
 - A request that doesn't fit doesn't keep out a cheaper, less important one.

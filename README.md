@@ -14,6 +14,11 @@ The catalog lists each measurement, and the bits that one reading takes on the l
     export GATEWAY_TOKENS=ship:$(od -An -N16 -tx1 /dev/urandom | tr -d ' ')
     tmp/main --listen 127.0.0.1:9000 --catalog catalog.txt --crew-reserve 1000
 
+GATEWAY_TOKENS needs at least one token, and each has to be 16 to 4,077 bytes of printable ASCII, with
+no spaces. Make them random, as above. Write `name:token` pairs separated by commas, or JSON such as
+`{"token":"name"}`, where a token can also have commas and double quotes. If any token breaks the rule
+or is repeated, the broker exits with code 2 before it listens. Its message shows no token or name.
+
 Scientists don't sign in and nothing is encrypted, so keep it on the ship's own network.
 
 Here is a session on three connections. `>` is sent to the broker, `<` comes from it, and TOKEN is
@@ -136,7 +141,8 @@ rounded up to a millionth of a bit per second.
   the code for a gateway's connection changes the capacity or supplies readings. A capacity, a
   reading or a disconnection under any id but the current gateway's changes nothing. The token check
   itself, and that each connection uses its own id, are only tested.
-- **Lines.** `plan` and `measurements` lines are never longer than the table above says.
+- **Lines.** `plan` and `measurements` lines are never longer than the table above says. A token
+  that the broker's rule allows fits in a sign-in line, with any capacity.
 
 The proofs say nothing about a call that panics or never ends. Indexes and sums that aren't proved
 safe are checked at run time, as is a lookup of a scientist by their id. A failed check undoes that
@@ -150,6 +156,7 @@ Also only tested:
 - That if the submersible follows each plan and the link loses nothing, nobody who's active waits
   longer between readings than their slowest interval, however the plan changes.
 - Reading the catalog and the commands, and the limits on scientists and subscriptions.
+- That the broker only starts if all of its tokens meet the rule, and that each of them then signs in.
 - That replies and the log don't give the token away, and the limit on guessing it.
 - Takeovers, timeouts, races between clients, and that a scientist who stops reading holds up nobody
   and loses their share of the link.

@@ -6,6 +6,7 @@ import server/config
 import server/listener
 import server/rate
 import ./broker { GatewayId, Shared }
+import ./gateway_tokens
 import ./protocol { Refusal }
 
 // Well under an outbox's size, so that a backlog of readings can't overflow one before its
@@ -14,7 +15,6 @@ const bytes_between_pauses = 32 << 10
 
 // auth_throttle has the same limit, but only for public addresses, and a ship's are private.
 const short_token_tries = rate.Rate { name: "short tokens", n: 1, per: 2s, burst: 30 }
-const long_token_size = 16
 
 // However the connection ends, its session is dropped, and the link then counts as down.
 unique type Session { id: GatewayId } cleanup disconnect(id)
@@ -25,7 +25,7 @@ fn disconnect(id: GatewayId) {
 
 // Serves a connection whose first line was `gateway TOKEN CAPACITY`.
 pub fn serve(edit connection: listener.Connection, token: Str, stated: Str, tokens: config.Tokens) {
-  if token.size < long_token_size
+  if token.size < gateway_tokens.min_size
       and not rate.spend(short_token_tries, "{connection.source()}", 1) {
     fail Refusal.try_later
   }

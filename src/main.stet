@@ -11,6 +11,7 @@ import server/listener
 import ./broker { Shared }
 import ./catalog
 import ./gateway
+import ./gateway_tokens
 import ./plan { BitsPerSecond }
 import ./protocol
 import ./schedule
@@ -34,7 +35,7 @@ data Options is cli.Cli {
 // The exit code is 2 for a bad setting or catalog, and 1 for any other failure.
 fn main() {
   options = cli.read<Options>("thin-link")
-  tokens = config.tokens_from_env("GATEWAY_TOKENS")
+  tokens = gateway_tokens.from_env()
   measurements = catalog.parse(io.read_text(options.catalog.path())) catch e {
     fail config.exit_error(2, "can't use the catalog: {e}")
   }

@@ -160,6 +160,12 @@ test "a token that can't sign in or can be guessed stops the broker, which shows
     "0123456789abcdef0123456789abcdef:ship",
     `{}`,
     `{"6500":"ship"}`,
+    ` {"0123456789abcdef":"ship", "6500":"spare"}`,
+    `{"0123456789\u0020bcdef":"ship"}`,
+    `{"0123456789abcdef":"ship"`,
+    "ship:0123456789abcdef,spare:0123456789abcdef",
+    "0123456789abcdef",
+    "",
   )
   with_tokens(setting, process => {
     expect_refused(process)
@@ -176,6 +182,8 @@ test "the shortest and the longest tokens sign in, as does each of several" with
     ("ship:0123456789abcdef,spare:fedcba9876543210", "0123456789abcdef", 1200),
     ("ship:0123456789abcdef,spare:fedcba9876543210", "fedcba9876543210", 1200),
     (`{"0123456789,bcdef":"ship"}`, "0123456789,bcdef", 1200),
+    (` { "0123456789\u0061bcdef" : "ship" } `, "0123456789abcdef", 1200),
+    ("しんかい 6500:01234567:9abcdef", "01234567:9abcdef", 1200),
   )
   with_tokens(setting, _ => {
     expect send("link", "gateway {secret} {capacity}\n") == "plan {capacity}\n"
@@ -271,11 +279,12 @@ test "anyone who keeps guessing is told to try later, which doesn't lock the gat
   })
 }
 
-test "someone on board can't go on guessing a short token" with scenarios {
-  with_custom_broker("6500", catalog_text, () => {
+test "someone on board who has used up their guesses doesn't use up anyone else's" with scenarios {
+  with_broker(() => {
     for guess in 6470..6500 { _ = send_from("192.168.1.20", "gateway {guess} 9000\n") }
     expect send_from("192.168.1.20", "gateway 6500 9000\n") == "error try-later\n"
-    expect send_from("192.168.1.2", "gateway 6500 2000\n") == "plan 2000\n"
+    expect send_from("192.168.1.2", "gateway 6500 2000\n") == "error bad-token\n"
+    expect send_from("192.168.1.2", "gateway {token} 2000\n") == "plan 2000\n"
   })
 }
 

@@ -7,9 +7,10 @@ refused() {
   words=$1
   shift
   code=0
-  timeout 10 "$PROGRAM" --listen "127.0.0.1:$PORT" "$@" 2>errors || code=$?
+  timeout 10 "$PROGRAM" --listen "127.0.0.1:$PORT" "$@" >output 2>errors || code=$?
   cat errors
   test "$code" = 2
+  test ! -s output
   grep -q -- "$words" errors
 }
 
@@ -18,6 +19,13 @@ printf 'depth 32\ndepth 16\n' >repeated.txt
 
 unset GATEWAY_TOKENS
 refused GATEWAY_TOKENS --catalog catalog.txt --crew-reserve 1000
+
+for GATEWAY_TOKENS in 'ship:correct horse battery staple' ship:horse '{}' \
+    "$(printf 'ship:horse-0123456789\377')"; do
+  export GATEWAY_TOKENS
+  refused 'GATEWAY_TOKENS.*16 to 4,077 bytes' --catalog catalog.txt --crew-reserve 1000
+  if grep -e horse -e ship errors; then exit 1; fi
+done
 
 export GATEWAY_TOKENS=ship:0123456789abcdef0123456789abcdef
 refused --crew-reserve --catalog catalog.txt
