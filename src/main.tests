@@ -250,6 +250,13 @@ test "if the broker starts, every token that it was given signs in, and none is 
   check_tokens(secrets, prefers_json, capacity)
 }
 
+test "a token that was also given as a name isn't logged" with scenarios {
+  with_tokens("{token}:{token}", process => {
+    expect connect_gateway(2000) == "plan 2000\n"
+    expect not process.stderr().contains(token)
+  })
+}
+
 // Sends a line on a new connection from this address, and returns the start of the reply.
 fn send_from(address: Str, text: Str) -> Text {
   fake_net.at(address)
