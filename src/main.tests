@@ -257,6 +257,23 @@ test "a token that was also given as a name isn't logged" with scenarios {
   })
 }
 
+test "a sign-in is logged with its name, unless any token is in that name" with scenarios {
+  spare = "fedcba9876543210"
+  held = each("research-vessel-yokosuka", token, spare)
+  name = each("", "ship-") + held + each("", "-2027")
+  setting = each(
+    "{name}:{token},spare:{spare}",
+    json.object().put(token, name).put(spare, "spare").finish(),
+  )
+  with_tokens(setting, process => {
+    expect connect_gateway(2000) == "plan 2000\n"
+    printed = process.stdout() + process.stderr()
+    expect not printed.contains(token) and not printed.contains(spare)
+    expect printed.contains("signed in")
+    if name.contains("yokosuka") { expect printed.contains("gateway {name} signed in") }
+  })
+}
+
 // Sends a line on a new connection from this address, and returns the start of the reply.
 fn send_from(address: Str, text: Str) -> Text {
   fake_net.at(address)
