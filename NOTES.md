@@ -57,6 +57,7 @@
 - Closing just the sending side of a connection ends it, and its subscriptions.
 - A connection has a minute to send the whole of its first line. After that a scientist may stay
   silent, even partway through a line, and their blank lines are ignored.
+- A gateway's sign-in is logged with its token's name, unless that name has any of the tokens in it.
 - After 30 tries with a token under 16 bytes, an address gets `try-later`, with one more try every
   2 seconds. A longer token is always checked, so that guessers can't lock the gateway out. Use a
   random one.

@@ -2,11 +2,10 @@
 import shared_state
 import tasks
 import server/auth_throttle
-import server/config
 import server/listener
 import server/rate
 import ./broker { GatewayId, Shared }
-import ./gateway_tokens
+import ./gateway_tokens { Tokens }
 import ./protocol { Refusal }
 
 // Well under an outbox's size, so that a backlog of readings can't overflow one before its
@@ -24,13 +23,14 @@ fn disconnect(id: GatewayId) {
 }
 
 // Serves a connection whose first line was `gateway TOKEN CAPACITY`.
-pub fn serve(edit connection: listener.Connection, token: Str, stated: Str, tokens: config.Tokens) {
+pub fn serve(edit connection: listener.Connection, token: Str, stated: Str, tokens: Tokens) {
   if token.size < gateway_tokens.min_size
       and not rate.spend(short_token_tries, "{connection.source()}", 1) {
     fail Refusal.try_later
   }
 
-  match auth_throttle.verify_token_text(connection.socket, token, tokens) {
+  match auth_throttle.verify_token_text(connection.socket, token, tokens.hashed) {
+    :valid(name) if tokens.appear_in(name) => Log.line("a gateway whose name has a token signed in")
     :valid(name) => Log.line("gateway {name} signed in")
     :invalid => fail Refusal.bad_token
     :try_later => fail Refusal.try_later

@@ -18,14 +18,19 @@ pub proof fn allowed_token_fits_a_line(token: Str, capacity: BitsPerSecond) {
   claim "gateway {token} {capacity}".size <= protocol.max_line_size
 }
 
+pub type Tokens { pub readonly hashed: config.Tokens, texts: List<Text> }
+
+pub fn Tokens.appear_in(self, text: Str) -> Bool { @texts.any(token => text.contains(token)) }
+
 // The library allows tokens that we don't, and only keeps their hashes. So we read the setting too.
-pub fn from_env() -> config.Tokens {
+pub fn from_env() -> Tokens {
   setting = settings.secret("GATEWAY_TOKENS") else fail refusal()
   tokens = list_tokens(setting.expose()) else fail refusal()
   if tokens.is_empty() or not tokens.all(token => is_allowed(token)) { fail refusal() }
 
   // The library's own message would suggest `{}`, and longer tokens.
-  config.tokens_from_env("GATEWAY_TOKENS") catch _ { fail refusal() }
+  hashed = config.tokens_from_env("GATEWAY_TOKENS") catch _ { fail refusal() }
+  Tokens { hashed, texts: tokens }
 }
 
 // This has to find the same tokens as the library, in any setting that the library accepts.

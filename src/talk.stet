@@ -1,9 +1,9 @@
 // The start and the end of a connection. Its first line says whether it's the gateway's.
 import net
 import tasks
-import server/config
 import server/listener
 import ./gateway
+import ./gateway_tokens { Tokens }
 import ./protocol { Refusal }
 import ./scientist
 
@@ -17,13 +17,13 @@ pub const options: listener.Options = listener.Options {
 }
 
 // A refusal that gets this far closes the connection.
-pub fn handle_connection(edit connection: listener.Connection, tokens: config.Tokens) {
+pub fn handle_connection(edit connection: listener.Connection, tokens: Tokens) {
   serve(edit connection, tokens) catch Refusal(refusal) {
     connection.send(protocol.error_line(refusal))
   }
 }
 
-fn serve(edit connection: listener.Connection, tokens: config.Tokens) {
+fn serve(edit connection: listener.Connection, tokens: Tokens) {
   connection.mark_idle()
 
   // The listener's timeouts start again at each byte, so they don't limit the line as a whole.
