@@ -16,6 +16,8 @@
 8. If the broker starts, every token that it was given can sign in, with any valid capacity, and
    none is under 16 bytes.
 9. Nothing that the broker prints or sends gives a token away.
+10. A scientist whose machine vanishes gives up their share of the link within two minutes, and a
+    silent one keeps theirs.
 
 ## Other rules
 

@@ -162,5 +162,6 @@ Also only tested:
   and loses their share of the link.
 - The largest sizes: 1000 measurements, and 200 scientists with 100 subscriptions each. There a new
   capacity is answered in about 10 ms, or up to about 0.6 s while every scientist is sending commands.
-- That a scientist whose machine vanishes loses their share. That takes real time, so `stet test`
-  leaves it out. Run `slow/vanish.py tmp/main` after `stet build`.
+- That a scientist whose machine vanishes loses their share within two minutes, and a silent one
+  keeps theirs. `stet test` checks that with a model of TCP's timers, which it gives the options that
+  the broker set. To try the real timers, run `slow/vanish.py tmp/main` after `stet build`.

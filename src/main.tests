@@ -2,6 +2,7 @@
 import fake_net
 import json
 import net
+import sockets { OptionValue, SocketOption }
 import tasks
 import server/scenarios {
   HostProcess, checkpoint, close, send_sigterm, start_command, wait, write_bytes,
@@ -676,6 +677,70 @@ test "a scientist who reads nothing for a minute is dropped, and their share goe
     expect receive("link") == "plan 1100 temp=1000\n"
     expect receive("ann") == "active temp 1000\n"
     expect lines.join("").starts_with(send_last("stuck", ""))
+  })
+}
+
+// The simulated network has no TCP timers, so this models Linux's, starting from its defaults.
+// slow/vanish.py runs the real ones.
+type TcpTimers {
+  user_timeout: Duration? = none,
+  keepalive_idle: Duration = 2h,
+  keepalive_interval: Duration = 75s,
+  keepalive_probes: Int = 9,
+}
+
+fn TcpTimers.set(edit self, option: SocketOption, value: OptionValue) {
+  match (option, value) {
+    (:user_timeout, :time(time)) => @user_timeout = if time == 0s { none } else { time }
+    (:keepalive_idle, :time(time)) => @keepalive_idle = if time == 0s { forever } else { time }
+    (:keepalive_interval, :time(time)) => @keepalive_interval = time
+    (:keepalive_probes, :number(count)) => @keepalive_probes = count
+    else => {}
+  }
+}
+
+// Returns the longest that a connection lasts after its peer vanishes, given when it's next written
+// to.
+fn TcpTimers.time_to_give_up(self, next_write: Duration) -> Duration {
+  by_probes = match @user_timeout {
+    // The timeout is only noticed when a later probe is due.
+    some(timeout) => max(timeout, @keepalive_idle) + @keepalive_interval
+    none => @keepalive_idle + @keepalive_interval * @keepalive_probes
+  }
+
+  // Probing stops while data is unacknowledged, and the timeout starts again for that data.
+  if next_write < by_probes { next_write + (@user_timeout else 15m) } else { by_probes }
+}
+
+test "a scientist who vanishes loses their share in two minutes, and a silent one keeps theirs"
+    with scenarios {
+  first_reading = each(0s, forever)
+  with_broker(() => {
+    _ = connect_gateway(1100)
+    earlier = Sockets.set_option.calls.size
+    expect send("ann", "subscribe depth 1000 1000\n") == "ok\nactive depth 1000\n"
+    var timers = TcpTimers {}
+    for call in Sockets.set_option.calls[earlier..] { timers.set(call.args.what, call.args.value) }
+    expect send("bo", "subscribe temp 1000 1000\n") == "ok\nsuspended temp no-room\n"
+
+    // Ann's machine stops answering now. Each pass takes a second.
+    gives_up = timers.time_to_give_up(first_reading)
+    var plans = ""
+    for second in 0..120 {
+      now = Duration.from_seconds(second)
+      if now - 1s < gives_up <= now { close("ann") }
+      var lines = if second % 10 == 0 { "capacity 1100\n" } else { "" }
+      if now >= first_reading { lines.add(readings("depth", [second])) }
+      plans.add(write_bytes("link", lines, 100ms).bytes().utf8_lossy())
+      wait(900ms)
+    }
+
+    expect last_line(plans) == "plan 1100 temp=1000"
+    expect receive("bo") == "active temp 1000\n"
+    for _ in 0..30 {
+      wait(10s)
+      expect send("link", "capacity 1100\n") == "plan 1100 temp=1000\n"
+    }
   })
 }
 
