@@ -1,6 +1,6 @@
 #!/usr/bin/env python3
-"""A scientist whose machine vanishes gives up their share of the link in about a minute, and one
-who's only silent keeps theirs.
+"""A scientist whose machine vanishes gives up their share of the link within two minutes, and
+one who's only silent keeps theirs.
 
 This needs Linux and real time. Run it after `stet build`: slow/vanish.py tmp/main
 """
@@ -16,6 +16,9 @@ import time
 TOKEN = "0123456789abcdef0123456789abcdef"
 SO_ATTACH_FILTER = 26
 BPF_RETURN = 6
+
+# The longest wait is for someone whose first reading is sent just before TCP's probes give up.
+FIRST_READINGS = {f"gone.late{second}": second for second in range(50, 66)}
 
 
 class Client:
@@ -38,28 +41,35 @@ class Client:
 
 def check(port, names):
     gateway = Client(port)
-    gateway.send(f"gateway {TOKEN} 2000")
+    gateway.send(f"gateway {TOKEN} 3000")
     scientists = {name: Client(port) for name in names}
     for name, scientist in scientists.items():
         scientist.send(f"subscribe {name} 1000 1000")
         scientist.wait_for("active")
 
     time.sleep(1)  # Until all that they've been sent is acknowledged.
-    scientists["gone.busy"].vanish()
-    scientists["gone.quiet"].vanish()
-    for second in range(75):
-        gateway.send(f"reading gone.busy {second * 1000} 1")
-        gateway.send(f"reading here.busy {second * 1000} 1")
+    for name, scientist in scientists.items():
+        if name.startswith("gone"):
+            scientist.vanish()
+
+    for second in range(120):
+        if second == 75:
+            gateway.send("capacity 4000")
+            plan = gateway.wait_for("plan 4000")
+            assert "gone.busy" not in plan and "gone.quiet" not in plan, plan
+        for name, first in {"gone.busy": 0, "here.busy": 0, **FIRST_READINGS}.items():
+            if second >= first:
+                gateway.send(f"reading {name} {second * 1000} 1")
         time.sleep(1)
 
-    gateway.send("capacity 3000")
-    plan = gateway.wait_for("plan 3000")
-    assert plan == "plan 3000 here.busy=1000 here.quiet=1000", plan
+    gateway.send("capacity 5000")
+    plan = gateway.wait_for("plan 5000")
+    assert plan == "plan 5000 here.busy=1000 here.quiet=1000", plan
 
 
 def main():
     # TCP finds a lost peer in one way while there's data to send, and in another when there's none.
-    names = ["gone.busy", "gone.quiet", "here.busy", "here.quiet"]
+    names = ["gone.busy", "gone.quiet", "here.busy", "here.quiet", *FIRST_READINGS]
     with tempfile.NamedTemporaryFile("w") as catalog:
         catalog.writelines(f"{name} 100\n" for name in names)
         catalog.flush()
