@@ -714,7 +714,7 @@ fn TcpTimers.time_to_give_up(self, next_write: Duration) -> Duration {
 
 test "a scientist who vanishes loses their share in two minutes, and a silent one keeps theirs"
     with scenarios {
-  first_reading = each(0s, forever)
+  first_reading = Duration.from_seconds(each(0..=120))  // At 120 s, there's none.
   with_broker(() => {
     _ = connect_gateway(1100)
     earlier = Sockets.set_option.calls.size
