@@ -52,9 +52,10 @@
 - If an interval changes several times before a scientist can be sent it, they may get only the
   latest. Every suspension is sent.
 - A scientist who falls 512 KB behind gets what was queued and then `error too-slow`. One who reads
-  nothing for a minute once their own machine's buffer is full is disconnected. Their subscriptions
-  end then.
-- A scientist whose machine stops answering is disconnected after one to two minutes.
+  nothing for 55 s once their own machine's buffer is full is disconnected. Their
+  subscriptions end then.
+- A scientist is disconnected once their machine hasn't answered for 55 s to two minutes, even if the
+  cause is an outage of the ship's network.
 - There's room for 200 scientists, with 100 subscriptions each. The gateway isn't one of the 200.
 - Closing just the sending side of a connection ends it, and its subscriptions.
 - A connection has a minute to send the whole of its first line. After that a scientist may stay

@@ -39,9 +39,10 @@ pub fn serve(edit connection: listener.Connection, first_words: [Text]) {
 }
 
 // By default, TCP takes up to a quarter of an hour to give up on a machine that has vanished. The
-// probes are for a scientist who isn't being sent anything.
+// probes are for a scientist who isn't being sent anything. A reading that's sent while they go
+// unanswered starts the timeout again, so two timeouts and a probe have to fit in two minutes.
 const tcp_options: List<(SocketOption, OptionValue)> = [
-  (:user_timeout, :time(60s)),
+  (:user_timeout, :time(55s)),
   (:keepalive_idle, :time(30s)),
   (:keepalive_interval, :time(5s)),
 ]
