@@ -244,7 +244,7 @@ test "if the broker starts, every token that it was given signs in, and none is 
   for i, each in drawn {
     odd = each.odd.map(char => "{char}") else ""
     var secret = "{i}".pad_end(each.size.bytes - odd.size, 'z')
-    secret.insert(each.place % (secret.size + 1), odd)
+    secret.insert(1 + each.place % secret.size, odd)  // Its first byte keeps it unlike the others.
     secrets.push(secret)
   }
 
