@@ -2,13 +2,14 @@
 
 ## Rules that must always hold
 
-1. The plan never asks for more than the link's stated capacity, and never touches the crew's share.
+1. The plan never asks for more than the capacity last stated, and never touches the crew's share,
+   even for a moment.
 2. A measurement is paid for once, however many of us want it, and isn't sent faster than any of
    us asked for.
 3. If my slowest acceptable interval can't be met, I'm told that I'm suspended, and I'm told again
    when that changes.
-4. I'm only suspended if there's no room for me with everyone at their slowest. A less important
-   request never takes my place, and is slowed before mine.
+4. I'm only suspended if the working capacity has no room for me with everyone at their slowest. A
+   less important request never takes my place, and is slowed before mine.
 5. I get only the measurements that I subscribed to, at about the interval that I was told, and
    no reading is held back if the next planned one would come too late for me.
 6. Only the gateway can state the capacity or supply readings.
@@ -18,11 +19,21 @@
 9. Nothing that the broker prints or sends gives a token away.
 10. A scientist whose machine vanishes gives up their share of the link within two minutes, and a
     silent one keeps theirs.
+11. The working capacity is never more than `--wobble` percent below the stated one. Unless that
+    limit forces it up, it never rises within `--settle` seconds of its last change while the link
+    stays up.
+12. Once the stated capacity has stood still for twice `--settle` seconds, the plan is the one that
+    we'd have had without `--wobble`.
 
 ## Other rules
 
-- The crew's share is a fixed number of bits per second. When the link carries less than that,
+- The crew's share is a fixed number of bits per second. When the working capacity is less than that,
   science gets nothing.
+- A capacity counts as having stood, however soon the next is stated.
+- If a settling is due when a capacity is stated or a scientist sends `link`, it happens first.
+- If the broker is too busy to settle on time, the next wait counts from when it did. It then rises
+  all the way if the stated capacity has stood still for `--settle` seconds, so rules 11 and 12 both
+  hold.
 - Each scientist states their own importance, for each subscription. Everyone on the ship's network
   is trusted.
 - Suspension is the last resort, even if an important request has to slow to its slowest interval.
