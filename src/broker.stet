@@ -3,6 +3,7 @@
 import shared_state { SharedState, Table, Tx, Visitor }
 import tasks
 import ./catalog { Catalog, MeasurementId }
+import ./link { Damping }
 import ./outbox { Outbox }
 import ./plan { BitsPerSecond, Plan }
 import ./planner { Request }
@@ -55,8 +56,8 @@ fn Broker.visit_tables(edit self, edit visitor: Visitor) {
   @scientists.visit_with_rows(edit visitor, Scientist.visit_tables)
 }
 
-pub fn new(catalog: Catalog, crew_reserve: BitsPerSecond) -> SharedState<Broker> {
-  schedule = Frozen.of(Schedule(catalog, crew_reserve))
+pub fn new(catalog: Catalog, crew_reserve: BitsPerSecond, damping: Damping) -> SharedState<Broker> {
+  schedule = Frozen.of(Schedule(catalog, crew_reserve, damping))
   shared_state.new(Broker { schedule }, Broker.visit_tables)
 }
 
@@ -121,7 +122,7 @@ fn Broker.tell(edit self, edit tx: Tx, id: ScientistId, line: Frozen<Text>) {
 pub fn Broker.connect_gateway(edit self, edit tx: Tx, capacity: BitsPerSecond) -> GatewayId {
   // No earlier gateway had this id, since ids only grow.
   claim succeeds and Int(result) == @last_id and @last_id > old @last_id
-  claim succeeds and @gateway?.id == result and @schedule.capacity == capacity
+  claim succeeds and @gateway?.id == result and @schedule.link?.stated == capacity
 
   @last_id += 1
   id = GatewayId(@last_id)
@@ -132,7 +133,7 @@ pub fn Broker.connect_gateway(edit self, edit tx: Tx, capacity: BitsPerSecond) -
 
 pub fn Broker.disconnect_gateway(edit self, edit tx: Tx, id: GatewayId) {
   claim if (old self).is_gateway(id) {
-    @gateway is none and @schedule.capacity is none
+    @gateway is none and @schedule.link is none
   } else {
     identical(self, old self)
   }
@@ -140,13 +141,15 @@ pub fn Broker.disconnect_gateway(edit self, edit tx: Tx, id: GatewayId) {
   if not @is_gateway(id) { return }
   @gateway = none
   tx.log_after_commit("the gateway is gone, so every subscription is suspended")
-  @reschedule(edit tx, schedule => schedule.set_capacity(none))
+  @reschedule(edit tx, schedule => schedule.lose_link())
 }
 
 // Each statement of the capacity is answered with a plan, even if that hasn't changed.
 pub fn Broker.set_capacity(edit self, edit tx: Tx, id: GatewayId, capacity: BitsPerSecond) {
   claim if (old self).is_gateway(id) {
-    succeeds and @schedule.capacity == capacity and @gateway == Gateway { id, is_plan_due: true }
+    succeeds
+      and @schedule.link?.stated == capacity
+      and @gateway == Gateway { id, is_plan_due: true }
   } else {
     fails and identical(self, old self)
   }

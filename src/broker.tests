@@ -2,8 +2,12 @@
 // broker as one that had just read it would.
 const depth = 0
 
+fn new_broker(measurements: Catalog, crew_reserve: BitsPerSecond) -> Broker {
+  Broker { schedule: Frozen.of(Schedule(measurements, crew_reserve, Damping {})) }
+}
+
 test "a replaced gateway can't state the capacity, supply a reading or take the link down" {
-  var broker = Broker { schedule: Frozen.of(Schedule(catalog.parse("depth 100"), 1000)) }
+  var broker = new_broker(catalog.parse("depth 100"), 1000)
   var tx = Tx.for_test()
   ann = broker.join()
   request = Request { measurement: depth, desired: 1000, slowest: 1000, importance: :normal }
@@ -27,7 +31,7 @@ test "a replaced gateway can't state the capacity, supply a reading or take the 
 test "the most that one change can release fits in an outbox" {
   count = max_subscriptions_each
   sensors = catalog.parse(List.filled_by(count, i => "m{i.zero_pad(31)} 1\n").join(""))
-  var broker = Broker { schedule: Frozen.of(Schedule(sensors, 0)) }, tx = Tx.for_test()
+  var broker = new_broker(sensors, 0), tx = Tx.for_test()
   gateway = broker.connect_gateway(edit tx, 1_000_000)
   (ann, bo) = (broker.join(), broker.join())
   value = "f".repeat(protocol.max_line_size - "reading  0 ".size - 32)
@@ -173,7 +177,7 @@ const opening: List<(Change, Milliseconds)> = [
 test "however the plan changes, nobody who's active waits past their slowest interval" (
   changes: Changes,
 ) {
-  var dive = Dive { broker: Broker { schedule: Frozen.of(Schedule(catalog.parse("depth 1"), 0)) } }
+  var dive = Dive { broker: new_broker(catalog.parse("depth 1"), 0) }
   for _ in 0..3 { dive.observers.push(Observer { id: dive.broker.join() }) }
   for (change, ms) in opening + changes {
     dive.apply(change)

@@ -12,6 +12,7 @@ import ./broker { Shared }
 import ./catalog
 import ./gateway
 import ./gateway_tokens
+import ./link { Damping, Percent }
 import ./plan { BitsPerSecond }
 import ./protocol
 import ./schedule
@@ -24,12 +25,14 @@ claim before broker.Broker.connect_gateway(_, _, _) inside talk.handle_connectio
 
 // Nothing but a gateway's connection changes the capacity or supplies a reading.
 claim never uses schedule.Schedule.set_capacity except [gateway.serve]
+claim never uses schedule.Schedule.lose_link except [gateway.serve]
 claim never uses protocol.reading_line except [gateway.serve]
 
 data Options is cli.Cli {
-  listen: net.Address,          // where scientists and the gateway connect
-  catalog: cli.File,            // the measurements, with a line of `NAME BITS` for each
+  listen: net.Address,  // where scientists and the gateway connect
+  catalog: cli.File,  // the measurements, with a line of `NAME BITS` for each
   crew_reserve: BitsPerSecond,  // the bits per second that the plan has to leave for the crew
+  wobble: Percent = 0,  // the percent of the capacity that may go unused to hold the plan steady
 }
 
 // The exit code is 2 for a bad setting or catalog, and 1 for any other failure.
@@ -40,7 +43,8 @@ fn main() {
     fail config.exit_error(2, "can't use the catalog: {e}")
   }
 
-  with Shared = broker.new(measurements, options.crew_reserve) {
+  damping = Damping { wobble: options.wobble }
+  with Shared = broker.new(measurements, options.crew_reserve, damping) {
     has_listened = listener.serve(
       options.listen.host,
       options.listen.port,

@@ -15,7 +15,7 @@ const catalog_text = "depth 100\ntemp 100\nsonar 1000\n"
 // The crew has 1000 bit/s. Depth or temp takes 100 at one reading a second.
 fn with_broker(scene: fn()) { with_custom_broker(token, catalog_text, scene) }
 
-fn with_custom_broker(gateway_token: Str, measurements: Str, scene: fn()) {
+fn with_custom_broker(gateway_token: Str, measurements: Str, options: Str = "", scene: fn()) {
   scenarios.run(
     main,
     settings: [
@@ -26,7 +26,7 @@ fn with_custom_broker(gateway_token: Str, measurements: Str, scene: fn()) {
       "--crew-reserve",
       "1000",
       "GATEWAY_TOKENS=ship:{gateway_token}",
-    ],
+    ] + options.words().list(),
     files: [("catalog.txt", measurements)],
     scene,
   )
@@ -792,6 +792,35 @@ fn is_affordable(line: Str) -> Bool {
   })
 
   bits == 0 or bits + 1000 * 3600 <= capacity * 3600
+}
+
+// Ann has all of a link of 1100, and would take 1000 more.
+fn with_ann_on_link(options: Str = "--wobble 10", scene: fn()) {
+  with_custom_broker(token, "depth 100\ntemp 100\n", options, () => {
+    expect connect_gateway(1100) == "plan 1100\n"
+    expect send("ann", "subscribe depth 100 4000\n") == "ok\nactive depth 1000\n"
+    expect receive("link") == "plan 1100 depth=1000\n"
+    scene()
+  })
+}
+
+test "while the capacity wobbles, the plan stays at its lowest" with scenarios {
+  with_ann_on_link(() => {
+    expect send("link", "capacity 1200\n") == "plan 1200 depth=1000\n"
+    expect receive("ann") == ""
+    expect send("link", "capacity 1080\n") == "plan 1080 depth=1250\n"
+    expect receive("ann") == "active depth 1250\n"
+    expect send("link", "capacity 1200\n") == "plan 1200 depth=1250\n"
+    expect send("link", "capacity 1080\n") == "plan 1080 depth=1250\n"
+    expect receive("ann") == ""
+  })
+}
+
+test "without a wobble, the plan follows the stated capacity at once" with scenarios {
+  with_ann_on_link(each("", "--wobble 0"), () => {
+    expect send("link", "capacity 1200\n") == "plan 1200 depth=500\n"
+    expect receive("ann") == "active depth 500\n"
+  })
 }
 
 type Scientist = ann | bo | cy

@@ -124,12 +124,12 @@ pub fn reading_line(reading: Reading, catalog: Catalog) -> Text {
   "reading {catalog.measurements[reading.measurement].name} {reading.taken} {reading.value}\n"
 }
 
-// A plan names the capacity that it was built for, so that the gateway can ignore one that crossed
-// with a newer capacity.
+// A plan names the stated capacity, and not the working one, so that the gateway can ignore a plan
+// that crossed with a newer capacity.
 pub fn plan_line(schedule: Schedule) -> Text {
   claim result.size <= 42_015 + 1  // README.md gives this limit, which leaves out the newline.
 
-  var line = "plan {schedule.capacity else panic("a plan is only sent to a gateway")}"
+  var line = "plan {schedule.link?.stated else panic("a plan is only sent to a gateway")}"
   for id, slot in schedule.plan.slots {
     invariant line.size <= 15 + id * 42
 

@@ -1,6 +1,7 @@
 // The link's capacity, everyone's subscriptions, and the plan that follows from them. Every change
 // rebuilds the plan, and returns the notices that scientists have to be sent because of it.
 import ./catalog { Catalog, MeasurementId }
+import ./link { Damping, Link }
 import ./plan { BitsPerSecond, Interval, Plan }
 import ./planner { Request, is_priced_by }
 import ./thinning
@@ -16,12 +17,14 @@ pub data Notice { scientist: ScientistId, measurement: MeasurementId, status: St
 pub type Schedule {
   pub readonly catalog: Frozen<Catalog>,
   pub readonly crew_reserve: BitsPerSecond,
-  pub readonly capacity: BitsPerSecond? = none,         // It's none while there's no gateway.
+  pub readonly damping: Damping,
+  pub readonly link: Link? = none,                      // It's none while there's no gateway.
   pub readonly subscriptions: List<Subscription> = [],  // The oldest is first.
   pub readonly plan: Plan,
 }
-  // The plan's budget is all that the crew's share leaves of the stated capacity.
-  claim @plan.budget == max((@capacity else 0) - @crew_reserve, 0)
+  // The plan's budget is all that the crew's share leaves of the working capacity.
+  claim @plan.budget == max((@link?.working else 0) - @crew_reserve, 0)
+  claim if @link is some(up) { up.damping == @damping }
   claim is_priced_by(@plan, @catalog.value)
   claim every each in @subscriptions {
     each.request.measurement < @plan.slots.size and was_told_truth(each, @plan)
@@ -30,26 +33,40 @@ pub type Schedule {
   // The plan is never out of date: it's the planner's answer for just these subscriptions.
   claim @plan
     == planner.build(@catalog.value, @plan.budget, @subscriptions.map(each => each.request))
-  claim every each in @subscriptions { was_told_details(each, @plan, @capacity is not none) }
+  claim every each in @subscriptions { was_told_details(each, @plan, @link is not none) }
   claim has_no_repeats(@subscriptions)
 
-pub fn Schedule.new(catalog: Catalog, crew_reserve: BitsPerSecond) -> Schedule {
+pub fn Schedule.new(catalog: Catalog, crew_reserve: BitsPerSecond, damping: Damping) -> Schedule {
   claim result.crew_reserve == crew_reserve and result.subscriptions.is_empty()
+  claim result.damping == damping and result.link is none
 
-  Schedule { catalog: Frozen.of(catalog), crew_reserve, plan: planner.build(catalog, 0, []) }
+  plan = planner.build(catalog, 0, [])
+  Schedule { catalog: Frozen.of(catalog), crew_reserve, damping, plan }
 }
 
-pub fn Schedule.set_capacity(edit self, capacity: BitsPerSecond?) -> List<Notice> {
-  claim @capacity == capacity
+pub fn Schedule.set_capacity(edit self, capacity: BitsPerSecond) -> List<Notice> {
+  claim @link?.stated == capacity
+  claim @link == match old @link {
+    some(up) => up.restated(capacity)
+    none => Link(@damping, capacity)
+  }
+
   claim @has_settings_of(old self) and is_update(old @subscriptions, @subscriptions, result)
 
-  @rebuild(capacity, @subscriptions)
+  @rebuild(@link?.restated(capacity) else Link(@damping, capacity), @subscriptions)
+}
+
+pub fn Schedule.lose_link(edit self) -> List<Notice> {
+  claim @link is none
+  claim @has_settings_of(old self) and is_update(old @subscriptions, @subscriptions, result)
+
+  @rebuild(none, @subscriptions)
 }
 
 // A scientist's second request for a measurement replaces their first, and keeps its place in line.
 pub fn Schedule.subscribe(edit self, scientist: ScientistId, request: Request) -> List<Notice> {
   require request.measurement < @catalog.measurements.size
-  claim @capacity == old @capacity and @has_settings_of(old self)
+  claim @link == old @link and @has_settings_of(old self)
   claim is_update(with_request(old @subscriptions, scientist, request), @subscriptions, result)
 
   var subscriptions = @subscriptions
@@ -59,11 +76,11 @@ pub fn Schedule.subscribe(edit self, scientist: ScientistId, request: Request) -
     none => subscriptions.push(subscription)
   }
 
-  @rebuild(@capacity, subscriptions)
+  @rebuild(@link, subscriptions)
 }
 
 pub fn Schedule.unsubscribe(edit self, scientist: ScientistId, id: MeasurementId) -> List<Notice> {
-  claim @capacity == old @capacity and @has_settings_of(old self)
+  claim @link == old @link and @has_settings_of(old self)
   claim is_update(
     (old @subscriptions).filter(
       each => not (each.scientist == scientist and each.request.measurement == id)
@@ -74,18 +91,18 @@ pub fn Schedule.unsubscribe(edit self, scientist: ScientistId, id: MeasurementId
 
   others =
     @subscriptions.filter(each => each.scientist != scientist or each.request.measurement != id)
-  @rebuild(@capacity, others)
+  @rebuild(@link, others)
 }
 
 pub fn Schedule.unsubscribe_all(edit self, scientist: ScientistId) -> List<Notice> {
-  claim @capacity == old @capacity and @has_settings_of(old self)
+  claim @link == old @link and @has_settings_of(old self)
   claim is_update(
     (old @subscriptions).filter(each => each.scientist != scientist),
     @subscriptions,
     result,
   )
 
-  @rebuild(@capacity, @subscriptions.filter(each => each.scientist != scientist))
+  @rebuild(@link, @subscriptions.filter(each => each.scientist != scientist))
 }
 
 pub fn Schedule.find(self, scientist: ScientistId, id: MeasurementId) -> Size? {
@@ -94,18 +111,19 @@ pub fn Schedule.find(self, scientist: ScientistId, id: MeasurementId) -> Size? {
 
 fn Schedule.rebuild(
   edit self,
-  capacity: BitsPerSecond?,
+  link: Link?,
   take subscriptions: List<Subscription>,
 ) -> List<Notice> {
   proved require every each in subscriptions { each.request.measurement < @plan.slots.size }
   proved require has_no_repeats(subscriptions)
-  claim @capacity == capacity and @has_settings_of(old self)
+  proved require if link is some(up) { up.damping == @damping }
+  claim @link == link and @has_settings_of(old self)
   claim is_update(old subscriptions, @subscriptions, result)
 
-  budget = max((capacity else 0) - @crew_reserve, 0)
+  budget = max((link?.working else 0) - @crew_reserve, 0)
   plan = planner.build(@catalog.value, budget, subscriptions.map(each => each.request))
-  notices = update_statuses(edit subscriptions, plan, capacity is not none)
-  @capacity = capacity
+  notices = update_statuses(edit subscriptions, plan, link is not none)
+  @link = link
   @subscriptions = subscriptions
   @plan = plan
   notices
@@ -176,7 +194,9 @@ spec fn has_no_repeats(subscriptions: [Subscription]) -> Bool {
 }
 
 spec fn Schedule.has_settings_of(self, earlier: Schedule) -> Bool {
-  @crew_reserve == earlier.crew_reserve and identical(@catalog.value, earlier.catalog.value)
+  @crew_reserve == earlier.crew_reserve
+    and @damping == earlier.damping
+    and identical(@catalog.value, earlier.catalog.value)
 }
 
 // The request takes the place of that scientist's last one for its measurement, or else goes last.
@@ -225,7 +245,7 @@ spec fn is_announced(before: Subscription, after: Subscription, notices: [Notice
 pub proof fn crew_is_never_crowded_out(schedule: Schedule, ms: Int) {
   require ms >= 0
   claim plan.bits_sent(schedule.plan.slots, ms) * 1000
-    <= max((schedule.capacity else 0) - schedule.crew_reserve, 0) * ms
+    <= max((schedule.link?.stated else 0) - schedule.crew_reserve, 0) * ms
 
   plan.never_overloads(schedule.plan, ms)
 }

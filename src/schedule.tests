@@ -8,8 +8,8 @@ const temp = 1
 
 // The crew has 1000 bit/s, and a reading each second takes 100.
 fn schedule_at(capacity: BitsPerSecond?) -> Schedule {
-  var schedule = Schedule(catalog.parse("depth 100\ntemp 100"), 1000)
-  _ = schedule.set_capacity(capacity)
+  var schedule = Schedule(catalog.parse("depth 100\ntemp 100"), 1000, Damping {})
+  if capacity is some(stated) { _ = schedule.set_capacity(stated) }
   schedule
 }
 

@@ -32,3 +32,6 @@ refused --crew-reserve --catalog catalog.txt
 refused --crew-reserve --catalog catalog.txt --crew-reserve=-1
 refused 'line 2 repeats a name' --catalog repeated.txt --crew-reserve 1000
 refused "can't use the catalog" --catalog missing.txt --crew-reserve 1000
+for value in 51 2.5 -1 10% 1e1 ''; do
+  refused --wobble --catalog catalog.txt --crew-reserve 1000 --wobble "$value"
+done
