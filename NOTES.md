@@ -31,9 +31,8 @@
   science gets nothing.
 - A capacity counts as having stood, however soon the next is stated.
 - If a settling is due when a capacity is stated or a scientist sends `link`, it happens first.
-- If the broker is too busy to settle on time, the next wait counts from when it did. It then rises
-  all the way if the stated capacity has stood still for `--settle` seconds, so rules 11 and 12 both
-  hold.
+- A settling counts from when it was due. If the broker is too busy to announce one on time, the next
+  isn't put off, so the two may be announced less than `--settle` seconds apart, or together.
 - Each scientist states their own importance, for each subscription. Everyone on the ship's network
   is trusted.
 - Suspension is the last resort, even if an important request has to slow to its slowest interval.

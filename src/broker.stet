@@ -15,6 +15,7 @@ const max_scientists = 200
 const max_subscriptions_each = 100
 
 pub const gateway_news = tasks.Notify.new()
+pub const settling_news = tasks.Notify.new()
 const scientist_news = tasks.Notify.new()
 
 pub fn news_for(id: ScientistId) -> tasks.Notify { scientist_news.derive(Int(id)) }
@@ -155,8 +156,18 @@ pub fn Broker.set_capacity(edit self, edit tx: Tx, id: GatewayId, capacity: Bits
   }
 
   if not @is_gateway(id) { fail Refusal.replaced }
-  @reschedule(edit tx, schedule => schedule.set_capacity(capacity))
+  @reschedule(edit tx, schedule => schedule.set_capacity(capacity, Clock.monotonic()))
   @mark_plan_due(edit tx)
+  tx.wake_all(settling_news)
+}
+
+// Raises the working capacity if that's due.
+pub fn Broker.settle(edit self, edit tx: Tx, now: MonotonicTime) {
+  claim @schedule.link == (old @schedule).link?.settled(now)
+
+  if @schedule.link is some(link) and link.is_due(now) {
+    @reschedule(edit tx, schedule => schedule.settle(now))
+  }
 }
 
 // A reading that isn't in the plan is dropped. It may have been on its way when the plan changed.

@@ -3,7 +3,9 @@
 const depth = 0
 
 fn new_broker(measurements: Catalog, crew_reserve: BitsPerSecond) -> Broker {
-  Broker { schedule: Frozen.of(Schedule(measurements, crew_reserve, Damping {})) }
+  Broker {
+    schedule: Frozen.of(Schedule(measurements, crew_reserve, Damping { wobble: 0, settle: 300s })),
+  }
 }
 
 test "a replaced gateway can't state the capacity, supply a reading or take the link down" {

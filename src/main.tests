@@ -5,7 +5,7 @@ import net
 import sockets { OptionValue, SocketOption }
 import tasks
 import server/scenarios {
-  HostProcess, checkpoint, close, send_sigterm, start_command, wait, write_bytes,
+  HostProcess, checkpoint, close, move_clock, send_sigterm, start_command, wait, write_bytes,
 }
 import ./planner
 
@@ -795,7 +795,7 @@ fn is_affordable(line: Str) -> Bool {
 }
 
 // Ann has all of a link of 1100, and would take 1000 more.
-fn with_ann_on_link(options: Str = "--wobble 10", scene: fn()) {
+fn with_ann_on_link(options: Str = "--wobble 10 --settle 4", scene: fn()) {
   with_custom_broker(token, "depth 100\ntemp 100\n", options, () => {
     expect connect_gateway(1100) == "plan 1100\n"
     expect send("ann", "subscribe depth 100 4000\n") == "ok\nactive depth 1000\n"
@@ -817,9 +817,148 @@ test "while the capacity wobbles, the plan stays at its lowest" with scenarios {
 }
 
 test "without a wobble, the plan follows the stated capacity at once" with scenarios {
-  with_ann_on_link(each("", "--wobble 0"), () => {
+  with_ann_on_link(each("", "--wobble 0", "--settle 4"), () => {
     expect send("link", "capacity 1200\n") == "plan 1200 depth=500\n"
     expect receive("ann") == "active depth 500\n"
+  })
+}
+
+type Stopwatch { started: MonotonicTime }
+
+fn Stopwatch.new() -> Stopwatch { Stopwatch { started: Clock.monotonic() } }
+
+fn Stopwatch.elapsed(self) -> Duration { Clock.monotonic() - @started }
+
+fn Stopwatch.send_at(self, time: Duration, connection: Str, text: Str) -> Text {
+  expect @elapsed() <= time
+  wait(time - @elapsed())
+  send(connection, text)
+}
+
+// Expects silence on the connection until this time, and returns what arrives then.
+fn Stopwatch.receive_at(self, time: Duration, connection: Str) -> Text {
+  expect write_bytes(connection, "", time - @elapsed() - 10ms).bytes().is_empty()
+  write_bytes(connection, "", 20ms).bytes().utf8_lossy()
+}
+
+test "the plan settles to the lowest capacity that stood, with nobody sending anything"
+    with scenarios {
+  with_ann_on_link(() => {
+    watch = Stopwatch()
+    expect watch.send_at(0s, "link", "capacity 1200\n") == "plan 1200 depth=1000\n"
+    expect watch.send_at(1s, "link", "capacity 1125\n") == "plan 1125 depth=1000\n"
+    expect watch.send_at(2s, "link", "capacity 1200\n") == "plan 1200 depth=1000\n"
+    expect watch.receive_at(4s, "link") == "plan 1200 depth=800\n"
+    expect receive("ann") == "active depth 800\n"
+    expect watch.receive_at(8s, "ann") == "active depth 500\n"
+    expect receive("link") == "plan 1200 depth=500\n"
+  })
+}
+
+test "the wait starts afresh after the two capacities were equal" with scenarios {
+  with_ann_on_link(() => {
+    watch = Stopwatch()
+    expect watch.send_at(0s, "link", "capacity 1200\n") == "plan 1200 depth=1000\n"
+    expect watch.send_at(1s, "link", "capacity 1100\n") == "plan 1100 depth=1000\n"
+    expect watch.send_at(2s, "link", "capacity 1200\n") == "plan 1200 depth=1000\n"
+    expect watch.receive_at(6s, "link") == "plan 1200 depth=500\n"
+    expect receive("ann") == "active depth 500\n"
+  })
+}
+
+test "after a fade the plan jumps most of the way back, and each jump restarts the wait"
+    with scenarios {
+  with_ann_on_link(() => {
+    expect send("link", "capacity 500\n") == "plan 500\n"
+    expect receive("ann") == "suspended depth no-room\n"
+    watch = Stopwatch()
+    expect send("link", "capacity 2001\n") == "plan 2001 depth=125\n"
+    expect receive("ann") == "active depth 125\n"
+    expect watch.send_at(2s, "link", "capacity 2100\n") == "plan 2100 depth=113\n"
+    expect receive("ann") == "active depth 113\n"
+    expect watch.receive_at(6s, "link") == "plan 2100 depth=100\n"
+    expect receive("ann") == "active depth 100\n"
+  })
+}
+
+test "settling can resume one scientist, slow others and release a held reading" with scenarios {
+  with_custom_broker(token, "depth 100\ntemp 100\n", "--wobble 10 --settle 4", () => {
+    _ = connect_gateway(1140)
+    _ = send("ann", "subscribe depth 2000 2000\n")
+    expect send("bo", "subscribe depth 500 2000\n") == "ok\nactive depth 715\n"
+    expect receive("ann") == "active depth 1430\n"
+    expect last_line(receive("link")) == "plan 1140 depth=715"
+
+    watch = Stopwatch()
+    expect watch.send_at(0s, "link", "capacity 1150\n") == "plan 1150 depth=715\n"
+    expect watch.send_at(1s, "cy", "subscribe temp 1000 1000\n") == "ok\nsuspended temp no-room\n"
+    expect watch.send_at(2s, "link", "reading depth 0 a\nreading depth 715 b\n") == ""
+    expect receive("ann") == "reading depth 0 a\n"
+    expect receive("bo") == "reading depth 0 a\nreading depth 715 b\n"
+
+    expect watch.receive_at(4s, "link") == "plan 1150 depth=2000 temp=1000\n"
+    expect (receive("cy"), receive("bo")) == ("active temp 1000\n", "active depth 2000\n")
+    expect receive("ann") == "active depth 2000\nreading depth 715 b\n"
+  })
+}
+
+test "a gateway that takes over carries on with the same wait" with scenarios {
+  with_ann_on_link(() => {
+    watch = Stopwatch()
+    _ = send("link", "capacity 1200\n")
+    expect watch.send_at(2s, "spare", "gateway {token} 1200\n") == "plan 1200 depth=1000\n"
+    expect send_last("link", "") == "error replaced\n"
+    expect receive("ann") == ""
+    expect watch.receive_at(4s, "spare") == "plan 1200 depth=500\n"
+    expect receive("ann") == "active depth 500\n"
+  })
+}
+
+test "nothing from before an outage counts" with scenarios {
+  with_ann_on_link(() => {
+    watch = Stopwatch()
+    _ = send("link", "capacity 1200\n")
+    wait(1s - watch.elapsed())
+    close("link")
+    expect receive("ann") == "suspended depth no-link\n"
+    expect watch.send_at(2s, "spare", "gateway {token} 1160\n") == "plan 1160 depth=625\n"
+    expect receive("ann") == "active depth 625\n"
+    expect watch.send_at(3s, "spare", "capacity 1200\n") == "plan 1200 depth=625\n"
+    expect watch.receive_at(7s, "spare") == "plan 1200 depth=500\n"
+    expect receive("ann") == "active depth 500\n"
+  })
+}
+
+test "settling doesn't keep a silent gateway connected" with scenarios {
+  with_ann_on_link("--wobble 10 --settle 50", () => {
+    watch = Stopwatch()
+    _ = send("link", "capacity 1200\n")
+    expect watch.receive_at(50s, "link") == "plan 1200 depth=500\n"
+    expect watch.receive_at(60s, "link") == "error idle\n"
+  })
+}
+
+test "the wait is five minutes by default, however the ship's clocks are set" with scenarios {
+  shift = each(1h, -1h)
+  with_ann_on_link("--wobble 10", () => {
+    watch = Stopwatch()
+    _ = send("link", "capacity 1200\n")
+    move_clock(shift)
+    for i in 1..=5 {
+      expect watch.send_at(50s * i, "link", "capacity 1200\n") == "plan 1200 depth=1000\n"
+    }
+
+    expect watch.receive_at(300s, "link") == "plan 1200 depth=500\n"
+  })
+}
+
+test "a shutdown doesn't wait for the capacity to settle" with scenarios {
+  with_ann_on_link("--wobble 50 --settle 3600", () => {
+    expect send("link", "capacity 2200\n") == "plan 2200 depth=1000\n"
+    since = checkpoint()
+    send_sigterm()
+    expect since.exit_codes() == [0]
+    expect checkpoint().at - since.at < 1000
   })
 }
 

@@ -44,16 +44,27 @@ pub fn Schedule.new(catalog: Catalog, crew_reserve: BitsPerSecond, damping: Damp
   Schedule { catalog: Frozen.of(catalog), crew_reserve, damping, plan }
 }
 
-pub fn Schedule.set_capacity(edit self, capacity: BitsPerSecond) -> List<Notice> {
+pub fn Schedule.set_capacity(
+  edit self,
+  capacity: BitsPerSecond,
+  now: MonotonicTime,
+) -> List<Notice> {
   claim @link?.stated == capacity
   claim @link == match old @link {
-    some(up) => up.restated(capacity)
-    none => Link(@damping, capacity)
+    some(up) => up.restated(capacity, now)
+    none => Link(@damping, capacity, now)
   }
 
   claim @has_settings_of(old self) and is_update(old @subscriptions, @subscriptions, result)
 
-  @rebuild(@link?.restated(capacity) else Link(@damping, capacity), @subscriptions)
+  @rebuild(@link?.restated(capacity, now) else Link(@damping, capacity, now), @subscriptions)
+}
+
+pub fn Schedule.settle(edit self, now: MonotonicTime) -> List<Notice> {
+  claim @link == (old @link)?.settled(now)
+  claim @has_settings_of(old self) and is_update(old @subscriptions, @subscriptions, result)
+
+  @rebuild(@link?.settled(now), @subscriptions)
 }
 
 pub fn Schedule.lose_link(edit self) -> List<Notice> {

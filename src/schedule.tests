@@ -5,11 +5,13 @@ const ann = ScientistId(1)
 const bo = ScientistId(2)
 const depth = 0
 const temp = 1
+const now = MonotonicTime.distant_past()
 
 // The crew has 1000 bit/s, and a reading each second takes 100.
 fn schedule_at(capacity: BitsPerSecond?) -> Schedule {
-  var schedule = Schedule(catalog.parse("depth 100\ntemp 100"), 1000, Damping {})
-  if capacity is some(stated) { _ = schedule.set_capacity(stated) }
+  var schedule =
+    Schedule(catalog.parse("depth 100\ntemp 100"), 1000, Damping { wobble: 0, settle: 300s })
+  if capacity is some(stated) { _ = schedule.set_capacity(stated, now) }
   schedule
 }
 
@@ -24,11 +26,11 @@ fn notice(scientist: ScientistId, measurement: MeasurementId, status: Status) ->
 test "a scientist hears of each change to their status, and of nothing else" {
   var schedule = schedule_at(none)
   expect schedule.subscribe(ann, request(depth, 2000)) == [notice(ann, depth, :suspended(:no_link))]
-  expect schedule.set_capacity(1100) == [notice(ann, depth, :active(1000))]
-  expect schedule.set_capacity(5000) == []
-  expect schedule.set_capacity(1050) == [notice(ann, depth, :active(2000))]
-  expect schedule.set_capacity(1049) == [notice(ann, depth, :suspended(:no_room))]
-  expect schedule.set_capacity(500) == []
+  expect schedule.set_capacity(1100, now) == [notice(ann, depth, :active(1000))]
+  expect schedule.set_capacity(5000, now) == []
+  expect schedule.set_capacity(1050, now) == [notice(ann, depth, :active(2000))]
+  expect schedule.set_capacity(1049, now) == [notice(ann, depth, :suspended(:no_room))]
+  expect schedule.set_capacity(500, now) == []
 }
 
 test "a more important request displaces another until it's withdrawn" {

@@ -35,3 +35,6 @@ refused "can't use the catalog" --catalog missing.txt --crew-reserve 1000
 for value in 51 2.5 -1 10% 1e1 ''; do
   refused --wobble --catalog catalog.txt --crew-reserve 1000 --wobble "$value"
 done
+for value in 0 3601 2.5 4s; do
+  refused --settle --catalog catalog.txt --crew-reserve 1000 --settle "$value"
+done
