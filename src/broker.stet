@@ -85,6 +85,11 @@ pub fn Broker.list(edit self, edit tx: Tx, id: ScientistId) {
   @tell(edit tx, id, Frozen.of(protocol.catalog_line(@schedule.catalog.value)))
 }
 
+pub fn Broker.describe_link(edit self, edit tx: Tx, id: ScientistId, now: MonotonicTime) {
+  @settle(edit tx, now)  // The timer may be late, and the reply mustn't give a wait that's over.
+  @tell(edit tx, id, Frozen.of(protocol.link_line(@schedule.link, now)))
+}
+
 pub fn Broker.subscribe(edit self, edit tx: Tx, id: ScientistId, request: Request) {
   is_new = @schedule.find(id, request.measurement) is none
   if is_new and @subscription_count(id) >= max_subscriptions_each {

@@ -30,6 +30,21 @@ test "a replaced gateway can't state the capacity, supply a reading or take the 
   expect broker.take_news(ann) == ("reading depth 0 1\n", false)
 }
 
+test "a scientist who asks before a late timer has run isn't given a wait that's over" {
+  schedule = Schedule(catalog.parse("depth 100"), 1000, Damping { wobble: 10, settle: 4s })
+  var broker = Broker { schedule: Frozen.of(schedule) }, tx = Tx.for_test()
+  gateway = broker.connect_gateway(edit tx, 1100)
+  ann = broker.join()
+  request = Request { measurement: depth, desired: 100, slowest: 4000, importance: :normal }
+  broker.subscribe(edit tx, ann, request)
+  broker.set_capacity(edit tx, gateway, 1200)
+  _ = (broker.take_news(ann), broker.take_plan(gateway))
+
+  broker.describe_link(edit tx, ann, Clock.monotonic() + 5s)
+  expect broker.take_news(ann) == ("active depth 500\nlink 1200 1200 0\n", false)
+  expect broker.take_plan(gateway) == "plan 1200 depth=500\n"
+}
+
 test "the most that one change can release fits in an outbox" {
   count = max_subscriptions_each
   sensors = catalog.parse(List.filled_by(count, i => "m{i.zero_pad(31)} 1\n").join(""))

@@ -807,9 +807,10 @@ fn with_ann_on_link(options: Str = "--wobble 10 --settle 4", scene: fn()) {
 test "while the capacity wobbles, the plan stays at its lowest" with scenarios {
   with_ann_on_link(() => {
     expect send("link", "capacity 1200\n") == "plan 1200 depth=1000\n"
-    expect receive("ann") == ""
+    expect send("ann", "link\n") == "link 1200 1100 4\n"
     expect send("link", "capacity 1080\n") == "plan 1080 depth=1250\n"
     expect receive("ann") == "active depth 1250\n"
+    expect send("ann", "link\n") == "link 1080 1080 0\n"
     expect send("link", "capacity 1200\n") == "plan 1200 depth=1250\n"
     expect send("link", "capacity 1080\n") == "plan 1080 depth=1250\n"
     expect receive("ann") == ""
@@ -820,6 +821,7 @@ test "without a wobble, the plan follows the stated capacity at once" with scena
   with_ann_on_link(each("", "--wobble 0", "--settle 4"), () => {
     expect send("link", "capacity 1200\n") == "plan 1200 depth=500\n"
     expect receive("ann") == "active depth 500\n"
+    expect send("ann", "link\n") == "link 1200 1200 0\n"
   })
 }
 
@@ -874,6 +876,7 @@ test "after a fade the plan jumps most of the way back, and each jump restarts t
     watch = Stopwatch()
     expect send("link", "capacity 2001\n") == "plan 2001 depth=125\n"
     expect receive("ann") == "active depth 125\n"
+    expect send("ann", "link\n") == "link 2001 1801 4\n"
     expect watch.send_at(2s, "link", "capacity 2100\n") == "plan 2100 depth=113\n"
     expect receive("ann") == "active depth 113\n"
     expect watch.receive_at(6s, "link") == "plan 2100 depth=100\n"
@@ -892,6 +895,7 @@ test "settling can resume one scientist, slow others and release a held reading"
     watch = Stopwatch()
     expect watch.send_at(0s, "link", "capacity 1150\n") == "plan 1150 depth=715\n"
     expect watch.send_at(1s, "cy", "subscribe temp 1000 1000\n") == "ok\nsuspended temp no-room\n"
+    expect watch.send_at(1500ms, "cy", "link\n") == "link 1150 1140 3\n"
     expect watch.send_at(2s, "link", "reading depth 0 a\nreading depth 715 b\n") == ""
     expect receive("ann") == "reading depth 0 a\n"
     expect receive("bo") == "reading depth 0 a\nreading depth 715 b\n"
@@ -921,11 +925,37 @@ test "nothing from before an outage counts" with scenarios {
     wait(1s - watch.elapsed())
     close("link")
     expect receive("ann") == "suspended depth no-link\n"
+    expect send("ann", "link\n") == "link down\n"
     expect watch.send_at(2s, "spare", "gateway {token} 1160\n") == "plan 1160 depth=625\n"
     expect receive("ann") == "active depth 625\n"
     expect watch.send_at(3s, "spare", "capacity 1200\n") == "plan 1200 depth=625\n"
     expect watch.receive_at(7s, "spare") == "plan 1200 depth=500\n"
     expect receive("ann") == "active depth 500\n"
+  })
+}
+
+test "`link` can be a scientist's first line, takes no arguments, and isn't for the gateway"
+    with scenarios {
+  with_broker(() => {
+    expect send("ann", "link\n") == "link down\n"
+    _ = connect_gateway(0)
+    expect send("bo", "link\n") == "link 0 0 0\n"
+    expect send_last("ann", "link depth\n") == "error bad-line\n"
+    expect send_last("link", "link\n") == "error bad-line\n"
+  })
+}
+
+test "a settling that changes no interval is only seen by asking" with scenarios {
+  with_custom_broker(token, catalog_text, "--wobble 10 --settle 4", () => {
+    _ = send("ann", "subscribe depth 1000 1000\n")
+    _ = connect_gateway(1100)
+    _ = receive("ann")
+    watch = Stopwatch()
+    expect send("link", "capacity 1200\n") == "plan 1200 depth=1000\n"
+    expect watch.send_at(1s, "ann", "link\n") == "link 1200 1100 3\n"
+    expect watch.send_at(3990ms, "ann", "link\n") == "link 1200 1100 1\n"
+    expect (receive("link"), receive("ann")) == ("", "")
+    expect send("ann", "link\n") == "link 1200 1200 0\n"
   })
 }
 

@@ -1,5 +1,6 @@
 // The lines that cross the wire, which README.md describes.
 import ./catalog { Catalog, MeasurementId }
+import ./link { Link }
 import ./plan { BitsPerSecond, Interval }
 import ./planner { Importance, Request }
 import ./schedule { Schedule, Status }
@@ -37,11 +38,12 @@ pub fn split(line: [u8]) -> List<Text> {
   line.words().map(word => word.utf8_lossy())
 }
 
-pub type ScientistCommand = list | subscribe(Request) | unsubscribe(MeasurementId)
+pub type ScientistCommand = list | link | subscribe(Request) | unsubscribe(MeasurementId)
 
 pub fn parse_scientist_command(words: [Text], catalog: Catalog) -> ScientistCommand {
   match words {
     ["list"] => :list
+    ["link"] => :link
     ["subscribe", name, desired, slowest] =>
       :subscribe(parse_request(parse_name(name, catalog), desired, slowest, "normal"))
     ["subscribe", name, desired, slowest, importance] =>
@@ -109,6 +111,12 @@ pub fn catalog_line(catalog: Catalog) -> Text {
   }
 
   line + "\n"
+}
+
+pub fn link_line(link: Link?, now: MonotonicTime) -> Text {
+  up = link else return "link down\n"
+  wait = up.time_to_settle(now) else 0s
+  "link {up.stated} {up.working} {wait.round_up(1s).seconds()}\n"
 }
 
 pub fn status_line(id: MeasurementId, status: Status, catalog: Catalog) -> Text {

@@ -60,6 +60,7 @@ fn run(edit connection: listener.Connection, id: ScientistId, words: [Text]) {
   shared_state.change(Shared, (state, tx) => {
     match protocol.parse_scientist_command(words, state.schedule.catalog.value) {
       :list => state.list(edit tx, id)
+      :link => state.describe_link(edit tx, id, Clock.monotonic())
       :subscribe(request) => state.subscribe(edit tx, id, request)
       :unsubscribe(measurement) => state.unsubscribe(edit tx, id, measurement)
     }
