@@ -2,6 +2,7 @@
 import fake_net
 import json
 import net
+import random
 import sockets { OptionValue, SocketOption }
 import tasks
 import server/scenarios {
@@ -992,6 +993,61 @@ test "a shutdown doesn't wait for the capacity to settle" with scenarios {
   })
 }
 
+test "a fade that races with a settling leaves no plan that the link can't afford" with scenarios {
+  moment = 3995ms + 1ms * each(0..10)
+  with_ann_on_link(() => {
+    watch = Stopwatch()
+    _ = send("link", "capacity 1200\n")
+    wait(moment - watch.elapsed())
+    (plans, notices, reply) = simulate(
+      only: [],
+      () => tasks.all(
+        () => send("link", "capacity 1050\n"),
+        () => send("ann", "subscribe depth 200 4000\n"),
+        () => send("bo", "link\n"),
+      ),
+    )
+
+    wait(10s)
+    all_plans = plans + receive("link")
+    for line in all_plans.lines() { expect is_affordable(line) }
+    expect last_line(all_plans) == "plan 1050 depth=2000"
+    expect last_line(notices + receive("ann")) == "active depth 2000"
+    expect ["link 1200 1100 1\n", "link 1200 1200 0\n", "link 1050 1050 0\n"].has(
+      reply + receive("bo")
+    )
+  })
+}
+
+// Returns how often the intervals change during an hour in which the capacity stays within 5% of
+// 1500.
+fn count_plans_in_a_dive(seed: u64) -> Int {
+  _ = connect_gateway(1500)
+  _ = send("ann", "subscribe depth 100 4000\n")
+  _ = send("bo", "subscribe sonar 1000 20000\n")
+  _ = receive("link")
+  var rng = random.new(seed), intervals = List<Text>()
+  for _ in 0..360 {
+    wait(10s)
+    for line in send("link", "capacity {1425 + rng.below(151)}\n").lines() {
+      expect is_affordable(line)
+      intervals.push(line.words().list()[2..].join(" "))
+    }
+  }
+
+  intervals.dedup()
+  intervals.size - 1
+}
+
+test "over an hour's dive, a wobble of 10 spares the submersible nine in ten new plans"
+    with scenarios {
+  seed = u64(each(1, 2, 3))
+  with_broker(() => { expect count_plans_in_a_dive(seed) > 350 })
+  with_custom_broker(token, catalog_text, "--wobble 10", () => {
+    expect count_plans_in_a_dive(seed) < 35
+  })
+}
+
 type Scientist = ann | bo | cy
 type Name = depth | temp | sonar
 type Tenths = Int where 1 <= it <= 50
@@ -1009,6 +1065,8 @@ type Step =
   | readings(Name, Timing, ReadingCount)
   | lose_gateway
   | new_gateway(Capacity)
+  | ask_about_link(Scientist)
+  | await_settling
 
 type Steps = List<Step> where it.size <= 24
 
@@ -1016,9 +1074,15 @@ type Steps = List<Step> where it.size <= 24
 // a model of its own. `status` is the line that a scientist was last sent.
 data Wish { who: Scientist, name: Name, request: planner.Request, status: Text = "" }
 
+const settle_time = 6s
+
 type Ship {
+  wobble: Percent,
   wishes: List<Wish> = [],
   capacity: Capacity? = none,
+  working: Int = 0,
+  settles_at: MonotonicTime? = none,
+  stood: List<Int> = [],  // The capacities that have stood since the wait began.
   gateway_count: Int = 0,
   plan: Text = "",
   is_plan_due: Bool = false,
@@ -1055,7 +1119,7 @@ fn delivery(request: planner.Request, planned: Int) -> Int {
 
 fn Ship.replan(edit self) {
   sensors = catalog.parse(catalog_text) catch e { panic("{e}") }
-  budget = max((@capacity else 0) - 1000, 0)
+  budget = max(@working - 1000, 0)
   plan = planner.build(sensors, budget, @wishes.map(wish => wish.request))
   entries = Name.all.filter_map(name => plan.interval(Int(name)).map(ms => " {name}={ms}"))
   line = "plan {@capacity else 0}{entries.join("")}"
@@ -1096,9 +1160,45 @@ fn Ship.expect_reading(edit self, wish: Wish, taken: Int, line: Str) {
 
 // Stating a capacity always gets a plan, even if it's the same one.
 fn Ship.state_capacity(edit self, command: Str, capacity: Capacity) {
-  @send(@link(), "{command} {capacity}\n")
+  earlier = @working
+  @working = if @capacity is none { capacity } else { min(@working, capacity) }
+  while @working * 100 < capacity * (100 - @wobble) { @working += 1 }
   @capacity = capacity
+  @stood.push(capacity)
+  if @working != earlier or @working == capacity or @settles_at is none {
+    @restart_wait(Clock.monotonic())
+  }
+
+  @send(@link(), "{command} {capacity}\n")
   @is_plan_due = true
+}
+
+fn Ship.restart_wait(edit self, now: MonotonicTime) {
+  stated = @capacity else panic("there's no link")
+  @stood = [stated]
+  @settles_at = if stated > @working { now + settle_time } else { none }
+}
+
+fn Ship.await_settling(edit self) {
+  due = @settles_at else return
+  wait(due - Clock.monotonic())
+  @working = @stood.sorted()[0]
+  @restart_wait(due)
+}
+
+fn Ship.ask_about_link(edit self, who: Scientist) {
+  var seconds = 0
+  if @settles_at is some(due) {
+    // It asks halfway through a second, so that the network's delay can't affect the rounding.
+    seconds = (due - Clock.monotonic() + 500ms).seconds()
+    wait(due - Clock.monotonic() + 500ms - 1s * seconds)
+  }
+
+  @send(who.name, "link\n")
+  @expect_line(who.name, match @capacity {
+    some(stated) => "link {stated} {@working} {seconds}"
+    none => "link down"
+  })
 }
 
 fn Ship.send_readings(edit self, name: Name, timing: Timing, count: Int) {
@@ -1174,7 +1274,11 @@ fn Ship.act(edit self, step: Step) {
     :lose_gateway => if @capacity is not none {
       close(@link())
       @capacity = none
+      @working = 0
+      @settles_at = none
     }
+    :ask_about_link(who) => @ask_about_link(who)
+    :await_settling => @await_settling()
   }
 }
 
@@ -1202,24 +1306,46 @@ const opening: List<Step> = [
 // So that whatever state they reach is tried with readings.
 const finale: List<Step> = Name.all.map(name => Step.readings(name, :on_time, 8))
 
+fn Ship.check(edit self, step: Step) {
+  @act(step)
+  @replan()
+  for who in Scientist.all { @send(who.name, "\n") }
+  if @capacity is not none { @send(@link(), "") }
+
+  for connection, text in @received {
+    expect with_notices_sorted(text) == with_notices_sorted(@expected.get(connection) else "")
+  }
+
+  @expected.clear()
+  @received.clear()
+}
+
+fn check_against_model(wobble: Percent, steps: [Step]) {
+  options = "--wobble {wobble} --settle {settle_time.seconds()}"
+  with_custom_broker(token, catalog_text, options, () => {
+    var ship = Ship { wobble }
+    for step in steps {
+      // A settling is a step of its own, and mustn't come partway through another.
+      if ship.settles_at is some(due) and due - Clock.monotonic() < 2s {
+        ship.check(:await_settling)
+      }
+
+      ship.check(step)
+    }
+  })
+}
+
 test "on the wire, everyone is sent just the plans, notices and readings that the model expects" (
   steps: Steps,
 ) with scenarios {
-  with_broker(() => {
-    var ship = Ship {}
-    for step in opening + steps + finale {
-      ship.act(step)
-      ship.replan()
-      for who in Scientist.all { ship.send(who.name, "\n") }
-      if ship.capacity is not none { ship.send(ship.link(), "") }
+  check_against_model(0, opening + steps + finale)
+}
 
-      for connection, text in ship.received {
-        expect with_notices_sorted(text)
-          == with_notices_sorted(ship.expected.get(connection) else "")
-      }
-
-      ship.expected.clear()
-      ship.received.clear()
-    }
-  })
+test "they're also sent just what the model expects while the plan is being held steady" (
+  wobble: Percent,
+  steps: Steps,
+) with scenarios {
+  // So that the drawn steps start during a wait, with two rises to come.
+  rising: List<Step> = [:capacity(1500), :capacity(1600)]
+  check_against_model(wobble, opening + rising + steps + finale)
 }
