@@ -1,6 +1,6 @@
 // Runs the built broker at its limits: 1000 measurements, and 200 scientists with 100 subscriptions
 // each. Half of the scientists then stop reading during a flood of the longest readings, and the
-// link fades until there's room for only one measurement.
+// link fades until there's room for only one measurement. It then recovers, and the plan settles.
 import exec
 import io
 import net
@@ -54,6 +54,16 @@ fn flood(edit gateway: Client, edit readers: [Client], from: Int) {
   })
 }
 
+fn recover(edit gateway: Client, edit scientist: Client) {
+  stated_at = Clock.monotonic()
+  gateway.send("capacity 100000\n")
+  jumped = gateway.wait_for("plan 100000")
+  if gateway.wait_for("plan 100000") == jumped { panic("the plan didn't settle") }
+  if Clock.monotonic() - stated_at < 1s { panic("the plan settled early") }
+  scientist.send("link\n")
+  if scientist.wait_for("link") != "link 100000 100000 0" { panic("the wrong capacities") }
+}
+
 fn main() {
   program = Env.get("PROGRAM") else panic("PROGRAM isn't set")
   port = settings.port("PORT") else panic("PORT isn't set")
@@ -67,6 +77,10 @@ fn main() {
     "catalog.txt",
     "--crew-reserve",
     "1000",
+    "--wobble",
+    "10",
+    "--settle",
+    "1",
   ])
   :started(server) = exec.start(command, exec.Start { output: :pipe, error: :inherit })
     else panic("the broker didn't start")
@@ -97,5 +111,6 @@ fn main() {
     for _ in 0..99 { _ = scientist.wait_for("suspended") }
   }
 
+  recover(edit gateway, edit scientists[0])
   if exec.stop(server, :term, 10s) is not :exited(0) { panic("the broker didn't stop cleanly") }
 }
