@@ -44,6 +44,36 @@ the part of GATEWAY_TOKENS after the colon.
     ann  < active depth 2000
     bo   < suspended temp no-room
 
+## Holding the plan steady
+
+An acoustic link's capacity never stands still, and each new plan has to go down to the submersible.
+So the plan is built for a *working capacity*, which falls with the stated one but is slow to rise.
+
+| Option | A whole number | Default | Meaning |
+|-|-|-:|-|
+| `--wobble PERCENT` | 0 to 50 | 0 | How far the working capacity may be below the stated one. At 0 they're always equal. |
+| `--settle SECONDS` | 1 to 3600 | 300 | How long a higher capacity has to last before the plan uses all of it. |
+
+The working capacity moves in just these ways:
+
+1. **Start.** When a gateway signs in while the link is down, it's the stated capacity. One that
+   replaces a connected gateway carries on from it, and its sign-in is one more statement.
+2. **Fall.** A stated capacity that's below it brings it down at once.
+3. **Jump.** It's never below the stated capacity less PERCENT percent, rounded up, and rises to that
+   at once. So a short fade doesn't keep everyone suspended.
+4. **Settle.** Once it has gone SECONDS without changing, with the stated capacity above it throughout,
+   it rises to the lowest capacity that stood during that time. This goes by the broker's clock, and
+   happens whether or not anyone sends anything.
+
+Try `--wobble 10` for a link that stays within 5% of its usual capacity. In a simulated hour, with a
+capacity near 1500 restated every ten seconds, that cuts over 350 changes of plan to under 35.
+
+The cost is that up to 10% of the stated capacity goes unused. All of that comes out of science's
+share, since the crew keeps its whole reserve. At 1500 with a reserve of 1000, science can lose 150 of
+its 500 bit/s, and on that link it loses about 70 on average. So readings come more slowly, and a
+request that would only fit in the stated capacity is `no-room`. Once the stated capacity stands
+still, it's all in use within twice SECONDS, which is ten minutes by default.
+
 ## The protocol
 
 Lines are printable ASCII. Intervals are in milliseconds, from 1 to a day. Capacities are in bits per
@@ -62,6 +92,7 @@ These sizes leave out the line's ending, which is LF. A client may also use CR L
 | A scientist sends | The reply |
 |-|-|
 | `list` | `measurements NAME=BITS …` |
+| `link` | `link STATED WORKING WAIT`, or `link down` when there's no gateway. WAIT is the seconds, rounded up, until the working capacity will settle if nothing more is stated. It's 0 when the two capacities are equal. |
 | `subscribe NAME DESIRED SLOWEST [high\|normal\|low]` | `ok`, and then its status. The default is `normal`. |
 | `unsubscribe NAME` | `ok`. Closing the connection ends all of its subscriptions. |
 
@@ -78,8 +109,10 @@ These sizes leave out the line's ending, which is LF. A client may also use CR L
 | `reading NAME TIME VALUE` | TIME is when it was taken, in milliseconds on the submersible's clock. VALUE is one word. |
 
 The gateway is sent `plan CAPACITY NAME=INTERVAL …` whenever it states a capacity or the plan changes.
-Each plan replaces the last. The gateway should ignore one that names an older capacity, since a new
-one is on its way, and should stop the reporting while it isn't connected. A measurement's next reading
+CAPACITY is the stated capacity, and each plan replaces the last. The gateway should ignore one that
+names an older capacity, since a new one is on its way, and should stop the reporting while it isn't
+connected. Many `plan` lines only repeat the last one's intervals, so send a plan down only when its
+intervals have changed from those that the submersible is following. A measurement's next reading
 is due one interval after its last, so a new plan shouldn't restart the submersible's timers.
 The gateway has to keep reading, and act only on the latest plan. Once unread plans have filled its
 socket, the broker stops reading its lines, and drops it after a minute.
@@ -96,8 +129,8 @@ closed after `bad-line`, `line-too-long`, `bad-token`, `try-later`, `bad-capacit
 
 ## How the plan is made
 
-1. The budget is the capacity less the crew's reserve. A measurement costs its bits divided by its
-   interval, however many people want it.
+1. The budget is the working capacity less the crew's reserve. A measurement costs its bits divided by
+   its interval, however many people want it.
 2. Requests are admitted at their slowest intervals, the most important first and then the oldest.
    One that doesn't fit is suspended.
 3. What's left brings `high` requests toward their desired intervals, then `normal`, then `low`. If a
@@ -109,13 +142,19 @@ closed after `bad-line`, `line-too-long`, `bad-token`, `try-later`, `bad-capacit
 
 ## What's proved, and what's only tested
 
-Proved, for any catalog, capacity and subscriptions. "Affordable" counts each measurement's cost
-rounded up to a millionth of a bit per second.
+Proved, for any catalog, capacity and subscriptions. "Affordable" goes by the working capacity, and
+counts each measurement's cost rounded up to a millionth of a bit per second.
 
 - **Capacity.** Counting one reading for each whole interval, over any length of time the plan fits
   in what the crew's reserve leaves of the stated capacity. If that's nothing, the plan sends nothing.
   Every change to the plan makes it due to the gateway, whose connection is then handed the current
   one. That the `plan` line spells it out correctly, and is sent, is only tested.
+- **The working capacity.** It's never above the stated one, or more than PERCENT percent below it.
+  Given when each capacity was stated and the time now, it starts, falls, jumps and settles as above.
+  So only a jump raises it within SECONDS of its last change, counting a settling from when it was
+  due, and it equals a stated capacity that has stood still for twice SECONDS. Subscribing,
+  unsubscribing and leaving don't move it or its wait. Reading the options and the clock, running the
+  timer on time, carrying on after a takeover, and the reply to `link` are only tested.
 - **Merging.** A measurement has one name and one place in the plan. It's only sent for a request
   that's served, and no faster than that request desires.
 - **Suspension.** A request is only suspended if no affordable plan could serve it without suspending
@@ -124,9 +163,9 @@ rounded up to a millionth of a bit per second.
   speed it up without suspending someone, or slowing a request that's at least as important. How
   equals share the slowing is only tested.
 - **Subscriptions.** The plan is always the planner's answer for the current subscriptions and
-  capacity. Subscribing adds or replaces just that request, unsubscribing removes just that one, and
-  a scientist who leaves has none left. That each command and each closed connection leads to the
-  right one of those changes is only tested.
+  working capacity. Subscribing adds or replaces just that request, unsubscribing removes just that
+  one, and a scientist who leaves has none left. That each command and each closed connection leads to
+  the right one of those changes is only tested.
 - **Statuses.** A subscription is "suspended" exactly when the plan can't meet its slowest interval,
   with `no-link` exactly when no capacity is stated. Otherwise its status is the interval that
   thinning aims for, which is no slower than that. Each change makes a notice for each new or changed
@@ -138,7 +177,7 @@ rounded up to a millionth of a bit per second.
   held for, while they're served. Remembering the last and the held readings, releasing one in time,
   and sending what's in the outbox, are only tested.
 - **The gateway.** A connection only becomes the gateway after the token check has passed, and only
-  the code for a gateway's connection changes the capacity or supplies readings. A capacity, a
+  the code for a gateway's connection states the capacity or supplies readings. A capacity, a
   reading or a disconnection under any id but the current gateway's changes nothing. The token check
   itself, and that each connection uses its own id, are only tested.
 - **Lines.** `plan` and `measurements` lines are never longer than the table above says. A token
@@ -146,13 +185,14 @@ rounded up to a millionth of a bit per second.
 
 The proofs say nothing about a call that panics or never ends. Indexes and sums that aren't proved
 safe are checked at run time, as is a lookup of a scientist by their id. A failed check undoes that
-change and closes the connection that asked for it.
+change and closes the connection that asked for it. If the timer asked, it's logged and tried again a
+second later.
 
 Also only tested:
 
 - The whole plan, against a slow model, with up to 40 measurements of any size and interval.
 - Every line that each client is sent, against a model of the broker, over drawn runs of
-  subscriptions, readings, departures, and lost and replaced gateways.
+  subscriptions, readings, departures, settlings, and lost and replaced gateways.
 - That if the submersible follows each plan and the link loses nothing, nobody who's active waits
   longer between readings than their slowest interval, however the plan changes.
 - Reading the catalog and the commands, and the limits on scientists and subscriptions.

@@ -24,7 +24,8 @@ claim before broker.Broker.connect_gateway(_, _, _) inside talk.handle_connectio
   last auth_throttle.verify_token_text(_, _, _) returned :valid(_)
 }
 
-// Nothing but a gateway's connection changes the capacity or supplies a reading.
+// Nothing but a gateway's connection states the capacity, takes the link down or supplies a
+// reading.
 claim never uses schedule.Schedule.set_capacity except [gateway.serve]
 claim never uses schedule.Schedule.lose_link except [gateway.serve]
 claim never uses protocol.reading_line except [gateway.serve]
