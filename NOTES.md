@@ -1,5 +1,12 @@
 # Notes
 
+## Open questions
+
+- Should a `closed` line quote a token? The ticket asks for the refused line, and rule 9 says no. We
+  keep rule 9, and hide whatever may be a token or a mistyped one. The price is that someone who can
+  both connect and read the log can tell when a guess has about 11 bytes of a token right. That's no
+  practical help against a random token, but it is against one made of words.
+
 ## Rules that must always hold
 
 1. The plan never asks for more than the capacity last stated, and never touches the crew's share,
@@ -24,6 +31,8 @@
     stays up.
 12. Once the stated capacity has stood still for twice `--settle` seconds, the plan is the one that
     we'd have had without `--wobble`.
+13. Each connection that's closed with an error gets exactly one `closed` line in the log, in
+    printable ASCII, whatever the client sent. Logging it changes nothing that any client is sent.
 
 ## Other rules
 
@@ -71,6 +80,7 @@
 - A connection has a minute to send the whole of its first line. After that a scientist may stay
   silent, even partway through a line, and their blank lines are ignored.
 - A gateway's sign-in is logged with its token's name, unless that name has any of the tokens in it.
+- A `closed` line is logged even if the client has gone before its `error` line can be sent.
 - After 30 tries with a token under 16 bytes, an address gets `try-later`, with one more try every
   2 seconds. A longer token is always checked, so that guessers can't lock the gateway out. Use a
   random one.
