@@ -6,7 +6,8 @@ import random
 import sockets { OptionValue, SocketOption }
 import tasks
 import server/scenarios {
-  HostProcess, checkpoint, close, move_clock, send_sigterm, start_command, wait, write_bytes,
+  Checkpoint, HostProcess, checkpoint, close, move_clock, send_sigterm, start_command, wait,
+  write_bytes,
 }
 import ./planner
 
@@ -644,6 +645,7 @@ test "a scientist who stops reading is cut off, and holds up nobody" with scenar
     _ = send("ann", "subscribe depth 1000 1000\n")
     _ = receive("link")
 
+    since = checkpoint()
     var sent = ""
     for batch in 0..20 {
       lines =
@@ -658,6 +660,7 @@ test "a scientist who stops reading is cut off, and holds up nobody" with scenar
       send_last("stuck", "").strip_suffix("error too-slow\n") else panic("they weren't told")
     expect sent.starts_with(backlog) and backlog.ends_with("\n")
     expect receive("link") == "plan 2000 depth=1000\n"
+    expect closings(since) == ["closed 127.0.0.1 too-slow"]
   })
 }
 
@@ -751,10 +754,67 @@ test "a ship full of scientists doesn't keep the gateway out" with scenarios {
       expect send("s{i}", "subscribe depth 1000 1000\n").starts_with("ok\n")
     }
 
+    since = checkpoint()
     expect send_last("late", "list\n") == "error full\n"
+    expect closings(since) == ["closed 127.0.0.1 full"]
     expect connect_gateway(1100) == "plan 1100 depth=1000\n"
     close("s0")
     expect send("next", "subscribe depth 1000 1000\n") == "ok\nactive depth 1000\n"
+  })
+}
+
+fn closings(since: Checkpoint) -> List<Text> {
+  since.log_lines().filter(line => line.starts_with("closed"))
+}
+
+test "an error that leaves the connection open isn't logged, nor is hanging up or a shutdown"
+    with scenarios {
+  with_broker(() => {
+    _ = connect_gateway(1200)
+    since = checkpoint()
+    expect send("ann", "subscribe depht 1000 4000\n") == "error unknown-measurement\n"
+    expect send("ann", "subscribe depth 4000 1000\n") == "error bad-interval\n"
+    expect send("link", "reading depth -1 1\n") == "error bad-timestamp\n"
+    _ = send("bo", "subscibe")
+    _ = send("cy", "list\n")
+    close("ann")
+    close("bo")
+    wait(5s)
+    expect since.log_lines() == []
+
+    send_sigterm()
+    expect closings(since) == []
+  })
+}
+
+test "a replaced gateway is logged once, whether or not it was sending a line" with scenarios {
+  line = each("", "capacity 1200\n", "reading depth 0 1\n")
+  with_broker(() => {
+    _ = connect_gateway(1200)
+    since = checkpoint()
+    _ = simulate(
+      only: [],
+      () => tasks.all(() => send("link", line.repeat(5)), () => connect_gateway(1200, "spare")),
+    )
+
+    wait(5s)
+    expect closings(since) == ["closed 127.0.0.1 replaced"]
+  })
+}
+
+test "a connection that's silent, or whose line is too long, is logged with no line"
+    with scenarios {
+  with_broker(() => {
+    since = checkpoint()
+    _ = connect_gateway(1200)
+    _ = send("ann", "subscr")
+    _ = send("bo", "list\n")
+    expect send_last("bo", "x".repeat(5000) + "\n") == "error line-too-long\n"
+    expect closings(since) == ["closed 127.0.0.1 line-too-long"]
+
+    wait(2m)
+    expect (send_last("link", ""), send_last("ann", "")) == ("error idle\n", "error idle\n")
+    expect closings(since)[1..] == ["closed 127.0.0.1 idle", "closed 127.0.0.1 idle"]
   })
 }
 

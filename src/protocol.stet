@@ -29,7 +29,9 @@ pub table Refusal        | is_final: Bool {
   too_slow               | true
 }
 
-pub fn error_line(refusal: Refusal) -> Text { "error {refusal.name.replace("_", "-")}\n" }
+pub fn Refusal.code(self) -> Text { @name.replace("_", "-") }
+
+pub fn error_line(refusal: Refusal) -> Text { "error {refusal.code()}\n" }
 
 // Only printable ASCII and tabs are allowed, so that nothing that's passed on can hold a line break
 // or drive a terminal.

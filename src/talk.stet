@@ -2,6 +2,7 @@
 import net
 import tasks
 import server/listener
+import ./closing
 import ./gateway
 import ./gateway_tokens { Tokens }
 import ./protocol { Refusal }
@@ -18,7 +19,9 @@ pub const options: listener.Options = listener.Options {
 
 // A refusal that gets this far closes the connection.
 pub fn handle_connection(edit connection: listener.Connection, tokens: Tokens) {
+  address = connection.address()  // It can't be found once the client has reset the connection.
   serve(edit connection, tokens) catch Refusal(refusal) {
+    closing.log(address, refusal)
     connection.send(protocol.error_line(refusal))
   }
 }
@@ -44,5 +47,6 @@ pub fn send_goodbye(socket: net.Conn, reason: listener.EndReason) {
     :draining | :stopped(_) | :closed | :aborted => return
   }
 
+  closing.log(Sockets.peer_address(socket)?.endpoint()?.address, refusal)
   _ = Net.write(socket, protocol.error_line(refusal))
 }
