@@ -22,8 +22,15 @@ fn disconnect(id: GatewayId) {
   shared_state.change(Shared, (state, tx) => state.disconnect_gateway(edit tx, id))
 }
 
-// Serves a connection whose first line was `gateway TOKEN CAPACITY`.
-pub fn serve(edit connection: listener.Connection, token: Str, stated: Str, tokens: Tokens) {
+// Serves a connection whose first line was `gateway TOKEN CAPACITY`. It leaves the last line that
+// it read in `line`.
+pub fn serve(
+  edit connection: listener.Connection,
+  edit line: List<u8>,
+  token: Str,
+  stated: Str,
+  tokens: Tokens,
+) {
   if token.size < gateway_tokens.min_size
       and not rate.spend(short_token_tries, "{connection.source()}", 1) {
     fail Refusal.try_later

@@ -296,7 +296,9 @@ test "anyone who keeps guessing is told to try later, which doesn't lock the gat
       expect send_from(address, "gateway guess 9000\n") == "error bad-token\n"
     }
 
+    since = checkpoint()
     expect send_from(address, "gateway guess 9000\n") == "error try-later\n"
+    expect closings(since) == [`closed 127.0.0.1 try-later "gateway [hidden] 9000"`]
     expect receive("ann") == ""
 
     wait(2s)
@@ -765,6 +767,84 @@ test "a ship full of scientists doesn't keep the gateway out" with scenarios {
 
 fn closings(since: Checkpoint) -> List<Text> {
   since.log_lines().filter(line => line.starts_with("closed"))
+}
+
+test "a scientist's typo is quoted in the log, whichever line it is" with scenarios {
+  (before, after) = (each("", "link\n\n"), each("", "list\n"))
+  with_broker(() => {
+    since = checkpoint()
+    reply = send_last("ann", "{before}subscibe depth 1000 4000\n{after}")
+    expect reply == if before == "" { "error bad-line\n" } else { "link down\nerror bad-line\n" }
+    expect since.log_lines() == [`closed 127.0.0.1 bad-line "subscibe depth 1000 4000"`]
+  })
+}
+
+test "the log quotes a capacity with a fraction, and says that the gateway is gone" with scenarios {
+  with_broker(() => {
+    _ = connect_gateway(1200)
+    _ = send("ann", "subscribe depth 1000 4000\n")
+    _ = receive("link")
+    since = checkpoint()
+    expect send_last("link", "capacity 1180.5\n") == "error bad-capacity\n"
+    expect receive("ann") == "suspended depth no-link\n"
+    expect closings(since) == [`closed 127.0.0.1 bad-capacity "capacity 1180.5"`]
+    expect since.was_logged("the gateway is gone")
+  })
+}
+
+test "a quote leaves out the line's ending" with scenarios {
+  line = each("reading depth 52000 6490.2 m", "")
+  with_broker(() => {
+    _ = connect_gateway(1200)
+    since = checkpoint()
+    expect send_last("link", line + each("\r\n", "\n")) == "error bad-line\n"
+    expect closings(since) == ["closed 127.0.0.1 bad-line \"{line}\""]
+  })
+}
+
+test "the log quotes 80 bytes of a long line, and none of one that's too long" with scenarios {
+  with_broker(() => {
+    since = checkpoint()
+    for size in [80, 81, 5000] { _ = send_last("s{size}", "x".repeat(size) + "\n") }
+    quoted = "closed 127.0.0.1 bad-line \"{"x".repeat(80)}\""
+    expect since.log_lines() == [quoted, quoted + "...", "closed 127.0.0.1 line-too-long"]
+  })
+}
+
+test "a quote escapes bytes that can't be printed" with scenarios {
+  with_broker(() => {
+    since = checkpoint()
+    reply = write_bytes("ann", concat(["list", [27], "[2J", [255], "\n"]), 1s)
+    expect reply.bytes().utf8_lossy() == "error bad-line\n"
+    expect since.log_lines() == [`closed 127.0.0.1 bad-line "list\x1b[2J\xff"`]
+  })
+}
+
+test "a refused sign-in is quoted without its token, right or wrong" with scenarios {
+  (line, logged) = each(
+    ("gateway {token} 1180.5", `bad-capacity "gateway [hidden] 1180.5"`),
+    ("gateway {token[1..]} 1200", `bad-token "gateway [hidden] 1200"`),
+    ("gateway guess 1200", `bad-token "gateway [hidden] 1200"`),
+    ("gateway 1200 {token}", `bad-token "gateway [hidden] [hidden]"`),
+    ("gateway {token}", `bad-line "gateway [hidden]"`),
+    ("gatway {token} 1200", `bad-line "gatway [hidden] 1200"`),
+  )
+  with_broker(() => {
+    since = checkpoint()
+    _ = send_last("link", line + "\n")
+    expect closings(since) == ["closed 127.0.0.1 {logged}"]
+  })
+}
+
+test "no token is quoted, whoever sends it and whenever" with scenarios {
+  spare = "Zq7k-w2Hx9-mT4:bV"
+  first_line = each("list\n", "gateway {token} 1200\n")
+  with_tokens("ship:{token},spare:{spare}", _ => {
+    _ = send("client", first_line)
+    since = checkpoint()
+    expect send_last("client", "sign in as {each(token, spare)}\n") == "error bad-line\n"
+    expect closings(since) == [`closed 127.0.0.1 bad-line "sign in as [hidden]"`]
+  })
 }
 
 test "an error that leaves the connection open isn't logged, nor is hanging up or a shutdown"

@@ -10,23 +10,23 @@ import ./thinning { Timestamp }
 pub const max_line_size = 4096
 
 // A final refusal closes the connection. A line that isn't a command is one, since the client may
-// be speaking some other protocol.
-pub table Refusal        | is_final: Bool {
-  unknown_measurement    | false
-  bad_interval           | false
-  bad_importance         | false
-  bad_timestamp          | false
-  not_subscribed         | false
-  too_many_subscriptions | false
-  bad_line               | true
-  line_too_long          | true
-  bad_token              | true
-  try_later              | true
-  bad_capacity           | true
-  replaced               | true
-  full                   | true
-  idle                   | true
-  too_slow               | true
+// be speaking some other protocol. One that blames a line is about the last that was read whole.
+pub table Refusal        | is_final: Bool | blames_line: Bool {
+  unknown_measurement    | false          | true
+  bad_interval           | false          | true
+  bad_importance         | false          | true
+  bad_timestamp          | false          | true
+  not_subscribed         | false          | true
+  too_many_subscriptions | false          | true
+  bad_line               | true           | true
+  line_too_long          | true           | false
+  bad_token              | true           | true
+  try_later              | true           | true
+  bad_capacity           | true           | true
+  replaced               | true           | false
+  full                   | true           | false
+  idle                   | true           | false
+  too_slow               | true           | false
 }
 
 pub fn Refusal.code(self) -> Text { @name.replace("_", "-") }

@@ -14,7 +14,8 @@ fn leave(id: ScientistId) {
   shared_state.change(Shared, (state, tx) => state.leave(edit tx, id))
 }
 
-pub fn serve(edit connection: listener.Connection, first_words: [Text]) {
+// It leaves the last line that it read in `line`.
+pub fn serve(edit connection: listener.Connection, edit line: List<u8>, first_words: [Text]) {
   session = Session { id: shared_state.change(Shared, (state, _) => state.join()) }
 
   // A scientist may only listen, or pause while typing a line.

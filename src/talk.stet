@@ -20,26 +20,29 @@ pub const options: listener.Options = listener.Options {
 // A refusal that gets this far closes the connection.
 pub fn handle_connection(edit connection: listener.Connection, tokens: Tokens) {
   address = connection.address()  // It can't be found once the client has reset the connection.
-  serve(edit connection, tokens) catch Refusal(refusal) {
-    closing.log(address, refusal)
+  var line = List<u8>()
+  serve(edit connection, edit line, tokens) catch Refusal(refusal) {
+    closing.log(address, refusal, line, tokens)
     connection.send(protocol.error_line(refusal))
   }
 }
 
-fn serve(edit connection: listener.Connection, tokens: Tokens) {
+// Each line is read into `line`, so that the log can quote the one that's refused.
+fn serve(edit connection: listener.Connection, edit line: List<u8>, tokens: Tokens) {
   connection.mark_idle()
 
   // The listener's timeouts start again at each byte, so they don't limit the line as a whole.
   line = tasks.limit_waits(first_line_timeout, () => connection.read_line(protocol.max_line_size))
   words = protocol.split(line)
   match words {
-    ["gateway", token, capacity] => gateway.serve(edit connection, token, capacity, tokens)
-    else => scientist.serve(edit connection, words)
+    ["gateway", token, capacity] =>
+      gateway.serve(edit connection, edit line, token, capacity, tokens)
+    else => scientist.serve(edit connection, edit line, words)
   }
 }
 
 // The listener calls this whenever a connection ends, unless handle_connection returned normally.
-pub fn send_goodbye(socket: net.Conn, reason: listener.EndReason) {
+pub fn send_goodbye(socket: net.Conn, reason: listener.EndReason, tokens: Tokens) {
   refusal: Refusal = match reason {
     :full => :full
     :idle => :idle
@@ -47,6 +50,6 @@ pub fn send_goodbye(socket: net.Conn, reason: listener.EndReason) {
     :draining | :stopped(_) | :closed | :aborted => return
   }
 
-  closing.log(Sockets.peer_address(socket)?.endpoint()?.address, refusal)
+  closing.log(Sockets.peer_address(socket)?.endpoint()?.address, refusal, [], tokens)
   _ = Net.write(socket, protocol.error_line(refusal))
 }

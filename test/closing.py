@@ -22,7 +22,7 @@ def refused(address, line):
 def check_addresses():
     assert refused("127.0.0.7", b"hello") == "error bad-line\n"
     assert refused("127.0.0.8", b"x" * 5000) == "error line-too-long\n"
-    return ["closed 127.0.0.7 bad-line", "closed 127.0.0.8 line-too-long"]
+    return ['closed 127.0.0.7 bad-line "hello"', "closed 127.0.0.8 line-too-long"]
 
 
 with open("catalog.txt", "w") as catalog:
