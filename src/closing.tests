@@ -36,3 +36,26 @@ test "a token is hidden wherever the quote cuts it" {
   line = start + secret
   expect quoted(line, secret) == "\"{start}[hidden]\"" + if line.size > 80 { "..." } else { "" }
 }
+
+fn unescape(text: Str) -> List<u8> {
+  parts = text.split_text(`\x`).list()
+  var bytes = copy parts[0].bytes
+  for part in parts[1..] {
+    bytes.push(u8(part[..2].parse_digits(16) else panic("a bad escape")))
+    bytes.extend(part[2..])
+  }
+
+  bytes
+}
+
+test "a line with no token in it can be read back from its quote, up to 80 bytes" (
+  padding: u8,
+  rest: List<u8>,
+) {
+  line = concat(["?".repeat(1 + padding % 90), rest])
+  ending = if line.size > 80 { `"...` } else { `"` }
+  text = quoted(line)
+  inside = text.strip_prefix(`"`)?.strip_suffix(ending) else panic("it isn't in quotes")
+  expect not inside.has('"')
+  expect unescape(inside) == line.first_items(80)
+}

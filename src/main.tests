@@ -847,6 +847,53 @@ test "no token is quoted, whoever sends it and whenever" with scenarios {
   })
 }
 
+type Piece = noise(List<u8>) | space | gateway | list | capacity | token | most_of_token | padding
+type Pieces = List<Piece> where it.size <= 8
+
+fn Piece.bytes(self) -> List<u8> {
+  match self {
+    :noise(bytes) => bytes
+    :space => concat([" "])
+    :gateway => concat(["gateway "])
+    :list => concat(["list\n"])
+    :capacity => concat([" 1200\n"])
+    :token => concat([token])
+    :most_of_token => concat([token[..20]])
+    :padding => concat(["x".repeat(30)])
+  }
+}
+
+test "whatever a client sends, a closing error gets one printable line with no token in it" (
+  pieces: Pieces,
+) with scenarios {
+  with_broker(() => {
+    since = checkpoint()
+    reply = write_bytes("ann", pieces.flat_map(piece => piece.bytes()) + ['\n'], 1s)
+    code = last_line(reply.bytes().utf8_lossy()).strip_prefix("error ").map(word => copy word)
+    wait(10s)
+    expect closings(since).map(line => line.words().list()[2])
+      == if reply.is_closed() and code is some(sent) { [sent] } else { [] }
+    for line in since.log_lines() { expect line.bytes.all(byte => 32 <= byte < 127) }
+    for at in 0..=token.size - 11 { expect not since.was_logged(token[at..at + 11]) }
+  })
+}
+
+test "when several are cut off at once, each gets one line, with what they sent" with scenarios {
+  with_broker(() => {
+    _ = connect_gateway(1200)
+    since = checkpoint()
+    sent = [("ann", "lisst"), ("bo", "list\nlinc"), ("cy", "x".repeat(5000)), ("link", "capacity")]
+    _ = simulate(only: [], () => tasks.map(sent, ((who, text)) => send_last(who, text + "\n")))
+    wait(2m)
+    expect closings(since).sorted() == [
+      `closed 127.0.0.1 bad-line "capacity"`,
+      `closed 127.0.0.1 bad-line "linc"`,
+      `closed 127.0.0.1 bad-line "lisst"`,
+      "closed 127.0.0.1 line-too-long",
+    ]
+  })
+}
+
 test "an error that leaves the connection open isn't logged, nor is hanging up or a shutdown"
     with scenarios {
   with_broker(() => {

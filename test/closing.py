@@ -1,11 +1,15 @@
 #!/usr/bin/env python3
 # The built broker's log names the machine that was cut off. A scene can't show that, since all of
-# its clients are at 127.0.0.1.
+# its clients are at 127.0.0.1. It also has every line when many send the costliest one at once.
 import os
+import signal
 import socket
+import struct
 import subprocess
+from concurrent.futures import ThreadPoolExecutor
 
 TOKEN = "[REDACTED]"
+LONGEST_TOKEN = (TOKEN[::-1] * 128)[:4077]
 PORT = int(os.environ["PORT"])
 
 
@@ -25,6 +29,34 @@ def check_addresses():
     return ['closed 127.0.0.7 bad-line "hello"', "closed 127.0.0.8 line-too-long"]
 
 
+# The broker is paused, so that the client has gone by the time its line is read.
+def check_reset():
+    with connect("127.0.0.9") as client:
+        client.sendall(b"link\n")
+        assert client.recv(100) == b"link down\n"
+        client.setsockopt(socket.SOL_SOCKET, socket.SO_LINGER, struct.pack("ii", 1, 0))
+        broker.send_signal(signal.SIGSTOP)
+        os.waitpid(broker.pid, os.WUNTRACED)
+        client.sendall(b"bye\n")
+
+    broker.send_signal(signal.SIGCONT)
+    return ['closed 127.0.0.9 bad-line "bye"']
+
+
+def check_longest_lines():
+    sign_in = f"gateway {LONGEST_TOKEN} 1000000001".encode()
+    assert refused("127.0.0.10", sign_in) == "error bad-capacity\n"
+    with ThreadPoolExecutor(200) as pool:
+        replies = list(pool.map(lambda _: refused("127.0.0.11", b'"' * 4096), range(200)))
+
+    assert replies == ["error bad-line\n"] * 200
+    escaped = "\\x22" * 80
+    return [
+        'closed 127.0.0.10 bad-capacity "gateway [hidden]"...',
+        *[f'closed 127.0.0.11 bad-line "{escaped}"...'] * 200,
+    ]
+
+
 with open("catalog.txt", "w") as catalog:
     catalog.write("depth 100\n")
 
@@ -32,14 +64,14 @@ with open("log", "w") as log:
     options = f"--listen 127.0.0.1:{PORT} --catalog catalog.txt --crew-reserve 1000"
     broker = subprocess.Popen(
         [os.environ["PROGRAM"], *options.split()],
-        env={"GATEWAY_TOKENS": f"ship:{TOKEN}"},
+        env={"GATEWAY_TOKENS": f"ship:{TOKEN},spare:{LONGEST_TOKEN}"},
         stdout=subprocess.PIPE,
         stderr=log,
     )
 
 try:
     assert broker.stdout.readline().startswith(b"listening")
-    expected = check_addresses()
+    expected = check_addresses() + check_reset() + check_longest_lines()
 finally:
     broker.terminate()
     broker.wait(10)
