@@ -18,7 +18,11 @@ fn describe(address: Addr?, refusal: Refusal, line: [u8], tokens: Tokens) -> Tex
   if refusal.blames_line { "{start} {quote(line, tokens)}" } else { start }
 }
 
+spec fn is_printable(text: Str) -> Bool { every byte in text.bytes { 32 <= byte <= 126 } }
+
 fn quote(line: [u8], tokens: Tokens) -> Text {
+  claim is_printable(result)
+
   var text = hide_tokens(line, tokens)
 
   // A token may still be there in several words, or be spelled by our own escapes.
@@ -28,9 +32,13 @@ fn quote(line: [u8], tokens: Tokens) -> Text {
 
 // Returns the start of the line, escaped, without any word that may be a token.
 fn hide_tokens(line: [u8], tokens: Tokens) -> Text {
+  claim is_printable(result)
+
   words = line.words().list()
   var text = "", at = 0, word_index = 0
   for run in line.chunks_by(byte => byte.is_space()) {
+    invariant is_printable(text)
+
     if at >= max_quoted { break }
 
     // A token that the quote would cut short has to be recognized by what comes after the cut.
@@ -54,8 +62,12 @@ fn is_in_token_position(index: Int, words: [[u8]]) -> Bool {
 }
 
 fn escape(bytes: [u8]) -> Text {
+  claim is_printable(result)
+
   var text = ""
   for byte in bytes {
+    invariant is_printable(text)
+
     if byte is ' '..='~' and byte is not '"' | '\\' {
       text.push(byte)
     } else {

@@ -19,6 +19,9 @@ pub const options: listener.Options = listener.Options {
 
 // A refusal that gets this far closes the connection.
 pub fn handle_connection(edit connection: listener.Connection, tokens: Tokens) {
+  claim closing.log.calls.size <= 1
+  claim after serve failed Refusal(refusal) { closing.log(refusal: refusal) called }
+
   address = connection.address()  // It can't be found once the client has reset the connection.
   var line = List<u8>()
   serve(edit connection, edit line, tokens) catch Refusal(refusal) {
