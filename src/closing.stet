@@ -18,7 +18,9 @@ fn describe(address: Addr?, refusal: Refusal, line: [u8], tokens: Tokens) -> Tex
   if refusal.blames_line { "{start} {quote(line, tokens)}" } else { start }
 }
 
-spec fn is_printable(text: Str) -> Bool { every byte in text.bytes { 32 <= byte <= 126 } }
+spec fn is_printable(text: Str) -> Bool {
+  every byte in text.bytes { 32 <= byte <= 126 }
+}
 
 fn quote(line: [u8], tokens: Tokens) -> Text {
   claim is_printable(result)
@@ -37,8 +39,6 @@ fn hide_tokens(line: [u8], tokens: Tokens) -> Text {
   words = line.words().list()
   var text = "", at = 0, word_index = 0
   for run in line.chunks_by(byte => byte.is_space()) {
-    invariant is_printable(text)
-
     if at >= max_quoted { break }
 
     // A token that the quote would cut short has to be recognized by what comes after the cut.
@@ -66,8 +66,6 @@ fn escape(bytes: [u8]) -> Text {
 
   var text = ""
   for byte in bytes {
-    invariant is_printable(text)
-
     if byte is ' '..='~' and byte is not '"' | '\\' {
       text.push(byte)
     } else {
