@@ -127,6 +127,33 @@ A refused line gets `error CODE`. The connection stays open after `unknown-measu
 closed after `bad-line`, `line-too-long`, `bad-token`, `try-later`, `bad-capacity`, `replaced`, `full`,
 `idle` and `too-slow`.
 
+## Why a connection was closed
+
+Each time the broker closes a connection with an `error` line, it logs one line on standard error.
+An error that leaves the connection open isn't logged this way, nor is a client who hangs up.
+
+    closed ADDRESS CODE "LINE"
+
+    closed 192.168.1.20 bad-line "subscibe depth 1000 4000"
+    closed 192.168.1.2 bad-capacity "gateway [hidden] 1180.5"
+    closed 192.168.1.2 idle
+
+ADDRESS is the client's IP address, or `unknown`, and CODE is what they were sent. LINE is the line
+that was refused, and there's none after `line-too-long`, `replaced`, `full`, `idle` or `too-slow`.
+The quote can differ from what was sent in these ways:
+
+- It leaves out the line's ending, and covers only the first 80 bytes. If there were more, `...`
+  follows the closing quote.
+- `"`, `\` and any byte that isn't printable ASCII are written as `\xHH`, so a tab is `\x09`.
+- In a line whose first word is `gateway`, the next word is replaced by `[hidden]`, whether or not
+  it's the right token. So is every later word but the last.
+- In any line, a word that resembles one of the broker's tokens is `[hidden]` too. That means 11 bytes
+  in a row of a token, or a few more with a typo among them, ignoring case and unprintable bytes. If
+  the rest still resembles a token, as when it's split by spaces, the whole quote is `"[hidden]"`.
+
+If the log is a pipe or a terminal that isn't being read, the broker carries on. Once 1 MB is waiting
+it drops lines, and later says how many.
+
 ## How the plan is made
 
 1. The budget is the working capacity less the crew's reserve. A measurement costs its bits divided by
@@ -182,6 +209,10 @@ counts each measurement's cost rounded up to a millionth of a bit per second.
   itself, and that each connection uses its own id, are only tested.
 - **Lines.** `plan` and `measurements` lines are never longer than the table above says. A token
   that the broker's rule allows fits in a sign-in line, with any capacity.
+- **The log.** The quote in a `closed` line is printable ASCII, whatever the client sent. The code
+  that serves a connection logs the refusal that ends it, once. The listener handles `idle` and
+  `line-too-long`, so their lines are only tested. So are what the quote says, hiding tokens in it,
+  and the rest of the line.
 
 The proofs say nothing about a call that panics or never ends. Indexes and sums that aren't proved
 safe are checked at run time, as is a lookup of a scientist by their id. A failed check undoes that
