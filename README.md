@@ -172,16 +172,20 @@ it drops lines, and later says how many.
 Proved, for any catalog, capacity and subscriptions. "Affordable" goes by the working capacity, and
 counts each measurement's cost rounded up to a millionth of a bit per second.
 
-- **Capacity.** Counting one reading for each whole interval, over any length of time the plan fits
-  in what the crew's reserve leaves of the stated capacity. If that's nothing, the plan sends nothing.
-  Every change to the plan makes it due to the gateway, whose connection is then handed the current
-  one. That the `plan` line spells it out correctly, and is sent, is only tested.
+The proofs are about what the broker decides. It's only tested that each option, command and closed
+connection leads to the right change, and that the right lines are then written, queued and sent.
+Nothing is proved about how soon that happens.
+
+- **Capacity.** Each plan fits in the last capacity that the broker has read, less the crew's reserve.
+  That holds over any length of time, counting one reading for each whole interval. If the reserve
+  leaves nothing, the plan sends nothing. Whenever the plan changes, it's marked to be sent to the
+  gateway.
 - **The working capacity.** It's never above the stated one, or more than PERCENT percent below it.
   Given when each capacity was stated and the time now, it starts, falls, jumps and settles as above.
   So only a jump raises it within SECONDS of its last change, counting a settling from when it was
   due, and it equals a stated capacity that has stood still for twice SECONDS. Subscribing,
-  unsubscribing and leaving don't move it or its wait. Reading the options and the clock, running the
-  timer on time, carrying on after a takeover, and the reply to `link` are only tested.
+  unsubscribing and leaving don't move it or its wait. Reading the clock, running the timer on time,
+  and carrying on after a takeover are only tested.
 - **Merging.** A measurement has one name and one place in the plan. It's only sent for a request
   that's served, and no faster than that request desires.
 - **Suspension.** A request is only suspended if no affordable plan could serve it without suspending
@@ -191,28 +195,27 @@ counts each measurement's cost rounded up to a millionth of a bit per second.
   equals share the slowing is only tested.
 - **Subscriptions.** The plan is always the planner's answer for the current subscriptions and
   working capacity. Subscribing adds or replaces just that request, unsubscribing removes just that
-  one, and a scientist who leaves has none left. That each command and each closed connection leads to
-  the right one of those changes is only tested.
+  one, and a scientist who leaves has none left.
 - **Statuses.** A subscription is "suspended" exactly when the plan can't meet its slowest interval,
   with `no-link` exactly when no capacity is stated. Otherwise its status is the interval that
   thinning aims for, which is no slower than that. Each change makes a notice for each new or changed
-  status, and for no other. Queuing those notices and sending them are only tested.
-- **Readings.** As it arrives, a reading is handed to the outbox of each scientist whose subscription
-  to it is served, unless thinning holds it back, and to nobody else's. Thinning only does that if
-  the current plan's next one will come within the slowest acceptable interval, and passes on punctual
-  readings at exactly the delivery interval. A held reading is only released to the scientist it was
-  held for, while they're served. Remembering the last and the held readings, releasing one in time,
-  and sending what's in the outbox, are only tested.
+  status, and for no other.
+- **Readings.** A reading that the broker accepts is addressed to each scientist who's `active` for
+  it, unless thinning holds it back, and to nobody else. It's only held back if the plan's next one is
+  due within their slowest interval. Punctual readings are passed on at exactly the interval that they
+  were told. A held reading is only released to the scientist it was held for, while they're `active`.
+  Accepting every valid reading, remembering the last and the held ones, and releasing one in time
+  are only tested.
 - **The gateway.** A connection only becomes the gateway after the token check has passed, and only
   the code for a gateway's connection states the capacity or supplies readings. A capacity, a
   reading or a disconnection under any id but the current gateway's changes nothing. The token check
   itself, and that each connection uses its own id, are only tested.
 - **Lines.** `plan` and `measurements` lines are never longer than the table above says. A token
   that the broker's rule allows fits in a sign-in line, with any capacity.
-- **The log.** The quote in a `closed` line is printable ASCII, whatever the client sent. The code
-  that serves a connection logs the refusal that ends it, once. The listener handles `idle` and
-  `line-too-long`, so their lines are only tested. So are what the quote says, hiding tokens in it,
-  and the rest of the line.
+- **The log.** The quote in a `closed` line is printable ASCII, whatever the client sent. A
+  connection that's closed with an error is reported to the log once. That isn't proved for `idle`
+  and `line-too-long`, which are tested, or for a `full` that's due to the machine's own limit on
+  connections, which has no test. What the line says, and hiding tokens in it, are only tested.
 
 The proofs say nothing about a call that panics or never ends. Indexes and sums that aren't proved
 safe are checked at run time, as is a lookup of a scientist by their id. A failed check undoes that
@@ -228,11 +231,14 @@ Also only tested:
   longer between readings than their slowest interval, however the plan changes.
 - Reading the catalog and the commands, and the limits on scientists and subscriptions.
 - That the broker only starts if all of its tokens meet the rule, and that each of them then signs in.
-- That replies and the log don't give the token away, and the limit on guessing it.
+- That no reply or log line shows a token, and the limit on guessing one. But someone who knows 10
+  bytes in a row of a token can work out the rest, from the log or by timing replies (REVIEWS.md). So
+  make the whole token random, with no fixed start.
 - Takeovers, timeouts, races between clients, and that a scientist who stops reading holds up nobody
   and loses their share of the link.
 - The largest sizes: 1000 measurements, and 200 scientists with 100 subscriptions each. There a new
   capacity is answered in about 10 ms, or up to about 0.6 s while every scientist is sending commands.
+  If readings are arriving too, it can take far longer: 15 s has been seen (REVIEWS.md).
 - That a scientist whose machine vanishes loses their share within two minutes, and a silent one
   keeps theirs. `stet test` checks that with a model of TCP's timers, which it gives the options that
   the broker set. To try the real timers, run `slow/vanish.py tmp/main` after `stet build`.
