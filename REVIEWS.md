@@ -72,3 +72,58 @@ These look deliberate, and README.md or NOTES.md gives most of them, but each co
 - The largest timestamps and capacities, and catalogs that are empty, repeat a name, or have a byte
   order mark, CR LF or Japanese comments.
 - Releasing 100 held readings of 4,000 bytes to each of 199 scientists, and then losing the gateway.
+
+## 2027-01-08, of d224d14
+
+This second review looked where the first didn't, and found one more bug. It was seen in the program
+from `stet build`, over loopback. The code hasn't changed since the first, whose bugs weren't tried again.
+
+### 1. A scientist who is steadily catching up on a backlog is cut off, with no error and no log line
+
+**Input.** The catalog is `depth 100`, the crew's reserve is 1000, and the gateway signs in with 1200.
+Ann sends `subscribe depth 1000 4000`. Her program uses the default socket options, and reads a line
+every 0.1 s, ten times as fast as the plan sends them. The gateway passes on two hours' backlog at once:
+7,200 lines from `reading depth 0 6490.2` to `reading depth 7199000 6490.2`, which is 208 KB. Then it
+sends one reading a second.
+
+**The right answer.** Ann keeps her subscription, and gets every reading. NOTES.md cuts off a scientist
+who falls 512 KB behind, with `error too-slow`, or who "reads nothing for 55 s", or whose machine doesn't
+answer. She is under half that far behind, is gaining, and never went more than 0.11 s without reading.
+
+**What happened.** After 57 s, in three runs of three, her subscription ended and the gateway was sent
+`plan 1200`, with no depth in it. She had read 570 lines by then. She got no `suspended` or `error` line,
+and nothing was logged. She could still read what her own machine held, which is over five minutes' worth
+at her pace, and only then saw the connection reset. About 3,000 of the readings never reached her.
+
+It's the same at 20 lines a second. With Ethernet's segment size of 1460, the cut came after 80 to 94 s.
+It didn't happen at 100 lines a second, with one hour's backlog, or in nine minutes of falling behind
+gradually.
+
+### For the owner to decide
+
+- **Plans that each fit can add up to more than the link carries.** README.md says that a reading is due
+  one interval after the last, whatever the plan was in between. So a slow measurement goes at the pace of
+  the link's best moments. With `image 16000`, `subscribe image 10000 600000`, a reserve of 1000, and a
+  capacity that alternates between 1400 and 1100 every 10 s, a simulated submersible that followed the
+  broker's plans that way sent 1,424,000 bits in an hour. Science had room for 900,000. The rest has to
+  come out of the crew's share, or wait in a queue that keeps growing. It was 912,000 with `--wobble 10`,
+  and there was no excess on a link that stayed within 5% of 1500.
+- **Setting the submersible's clock back can nearly double a scientist's wait.** Depth is planned at 1000
+  for someone else, and Ann has `subscribe depth 60000 60000`. The times run from 0 to 50000, and then start
+  again at 1000. Ann gets the first reading and then the 111th, so she'd wait 110 s, and is `active`
+  throughout. Thinning goes by timestamps, as NOTES.md says, but rule 5 promises more than this.
+- **Times in the wrong unit go unnoticed.** If the gateway gives them in seconds, `subscribe depth 1000 1000`
+  gets every reading, so all looks well. After `subscribe depth 1000 4000`, none of the next 300 arrived,
+  and neither side was told.
+
+### What else was tried, and found right
+
+- Starting: a second broker on the same port, odd numbers for the reserve, odd forms of GATEWAY_TOKENS, and
+  a catalog that's missing, a folder, a link, a pipe or in Shift JIS.
+- Lines that are split across packets, replies that are due just before a closing error, a value that looks
+  like HTTP, and numbers with a sign, an underscore or 100 digits.
+- A gateway that stalls partway through a line while it's being sent plans, and a broker that's stopped for
+  65 s and then continued.
+- At the largest size: 600 changes of capacity in a burst, 300,000 readings on one connection, 199 scientists
+  who stop reading while one carries on, and a gateway that keeps its link through 100 s of others' commands.
+- Memory stayed under 40 MB in those runs, and under 6 MB over 60,000 connections that were reset.
