@@ -847,6 +847,46 @@ test "no token is quoted, whoever sends it and whenever" with scenarios {
   })
 }
 
+// Sends each line to a broker with this token, on a connection of its own, and returns the replies
+// and the log's `closed` lines.
+fn answers_to(secret: Str, lines: [List<u8>]) -> (List<Text>, List<Text>) {
+  var replies = List<Text>(), logged = List<Text>()
+  with_tokens(json.object().put(secret, "ship").finish(), _ => {
+    since = checkpoint()
+    for i, line in lines {
+      replies.push(write_bytes("client {i}", line + ['\n'], 1s).bytes().utf8_lossy())
+    }
+
+    logged = closings(since)
+  })
+
+  (replies, logged)
+}
+
+const token_with_known_start = "shinkai6500-9f3c71be04d8a25e6b90c4f7138ad5e2"
+const unrelated_token = "Zq7-Wm2_Kx9+Vj4="
+
+test "the log doesn't show which guess at a token's next digit is right" with scenarios {
+  guesses = ["inkai6500-9", "inkai6500-8"].flat_map(guess => [
+    concat([guess]),
+    concat([guess, List.filled(69, u8(0))]),
+  ])
+  (replies, logged) = answers_to(token_with_known_start, guesses)
+  expect replies == List.filled(4, Text("error bad-line\n")) and logged.size == 4
+  expect answers_to(unrelated_token, guesses) == (replies, logged)
+}
+
+test "no piece of a token that's split by tabs or a space is logged" with scenarios {
+  (pieces, before, gap, after) = each(
+    (["9f3c71be", "04d8a25e", "6b90c4f7", "138ad5e2"][..], "gatway ", "\t", " 1200"),
+    (["Zq7-Wm2_", `"x9+Vj4=`][..], "gatway ", " ", " 1200"),
+    (["Zq7-Wm2_", "Kx9+Vj4="][..], "gateway ", " ", ""),
+  )
+  (_, logged) = answers_to(pieces.join(""), [concat([before, pieces.join(gap), after])])
+  expect logged.size == 1
+  for piece in pieces { expect not logged[0].contains(piece[1..]) }
+}
+
 type Piece = noise(List<u8>) | space | gateway | list | capacity | token | most_of_token | padding
 type Pieces = List<Piece> where it.size <= 8
 
