@@ -887,6 +887,52 @@ test "no piece of a token that's split by tabs or a space is logged" with scenar
   for piece in pieces { expect not logged[0].contains(piece[1..]) }
 }
 
+table Gap | text: Str {
+  nothing | ""
+  space   | " "
+  tab     | "\t"
+  dash    | "-"
+  zero    | "\0"
+}
+
+table Lead | text: Str {
+  nothing  | ""
+  sign_in  | "gateway "
+  typo     | "gatway "
+  command  | "subscribe depth "
+  later    | "list\n"
+}
+
+type Offset = Int where 0 <= it <= 43
+type Stretches = List<(Offset, Offset, Gap)> where it.size <= 3
+
+test "the replies and the log are the same whether or not a wrong guess is near a token" (
+  lead: Lead,
+  stretches: Stretches,
+  has_capacity: Bool,
+) with scenarios {
+  parts = stretches.map(((a, b, gap)) => token_with_known_start[min(a, b)..=max(a, b)] + gap.text)
+  line = lead.text + parts.join("") + if has_capacity { " 1200" } else { "" }
+  if line.words().has(token_with_known_start) and lead is :sign_in { return }  // It's not wrong.
+  expect answers_to(token_with_known_start, [concat([line])])
+    == answers_to(unrelated_token, [concat([line])])
+}
+
+type PieceSize = Int where 4 <= it <= 32
+
+test "however a random token is split, and whatever is around it, none of it is logged" (
+  lead: Lead,
+  size: PieceSize,
+  gap: Gap,
+  has_capacity: Bool,
+) with scenarios {
+  secret = each("9f3c71be04d8a25e6b90c4f7138ad5e2", "31415926abcdefab2e718281", unrelated_token)
+  pieces = secret.bytes.chunks(size).map(piece => piece.utf8_lossy())
+  line = lead.text + pieces.join(gap.text) + if has_capacity { " 1200" } else { "" }
+  (_, logged) = answers_to(secret, [concat([line])])
+  for at in 0..=secret.size - 4 { expect not logged.join("\n").contains(secret[at..at + 4]) }
+}
+
 type Piece = noise(List<u8>) | space | gateway | list | capacity | token | most_of_token | padding
 type Pieces = List<Piece> where it.size <= 8
 
