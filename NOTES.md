@@ -2,10 +2,7 @@
 
 ## Open questions
 
-- Should a `closed` line quote a token? The ticket asks for the refused line, and rule 9 says no. We
-  keep rule 9, and hide whatever may be a token or a mistyped one. The price is that someone who can
-  both connect and read the log can tell when a guess has about 11 bytes of a token right. That's no
-  practical help against a random token, but it is against one made of words.
+None.
 
 ## Rules that must always hold
 
@@ -23,7 +20,9 @@
 7. A scientist who stops reading, or disappears, doesn't hold up anyone else.
 8. If the broker starts, every token that it was given can sign in, with any valid capacity, and
    none is under 16 bytes.
-9. Nothing that the broker prints or sends gives a token away.
+9. Nothing that the broker prints or sends gives a token away, unless a client sent it as a line that
+   README.md calls plain. Neither the log nor a reply, nor how long either takes, tells me how near a
+   wrong guess is to a token.
 10. A scientist whose machine vanishes gives up their share of the link within two minutes, and a
     silent one keeps theirs.
 11. The working capacity is never more than `--wobble` percent below the stated one. Unless that

@@ -135,21 +135,24 @@ An error that leaves the connection open isn't logged this way, nor is a client 
     closed ADDRESS CODE "LINE"
 
     closed 192.168.1.20 bad-line "subscibe depth 1000 4000"
-    closed 192.168.1.2 bad-capacity "gateway [hidden] 1180.5"
+    closed 192.168.1.2 bad-capacity "[hidden]"
     closed 192.168.1.2 idle
 
 ADDRESS is the client's IP address, or `unknown`, and CODE is what they were sent. LINE is the line
 that was refused, and there's none after `line-too-long`, `replaced`, `full`, `idle` or `too-slow`.
-The quote can differ from what was sent in these ways:
 
-- It leaves out the line's ending, and covers only the first 80 bytes. If there were more, `...`
-  follows the closing quote.
-- `"`, `\` and any byte that isn't printable ASCII are written as `\xHH`, so a tab is `\x09`.
-- In a line whose first word is `gateway`, the next word is replaced by `[hidden]`, whether or not
-  it's the right token. So is every later word but the last.
-- In any line, a word that resembles one of the broker's tokens is `[hidden]` too. That means 11 bytes
-  in a row of a token, or a few more with a typo among them, ignoring case and unprintable bytes. If
-  the rest still resembles a token, as when it's split by spaces, the whole quote is `"[hidden]"`.
+LINE is quoted whole, without its ending, if it's plain, and is `[hidden]` otherwise. A line is plain
+if all of these hold:
+
+- Split at each space, it has at most five words, of at most 12 bytes each.
+- Each word is all lower-case letters, or all digits and dots.
+- It doesn't have `gateway` in it.
+
+The rule never looks at the broker's tokens, so neither the log nor its timing says how near a guess
+was. It hides any token that's sent in one piece, and many harmless lines too, such as one that names
+`sea_temp`. It can't hide a token, or part of one, that arrives as a plain line. So
+`gatway correct horse battery staple` is quoted, and so is `4096 1138 2187 6500`. A token with a
+capital letter in it is never shown whole, and a random one is very unlikely to be.
 
 If the log is a pipe or a terminal that isn't being read, the broker carries on. Once 1 MB is waiting
 it drops lines, and later says how many.
@@ -215,7 +218,7 @@ Nothing is proved about how soon that happens.
 - **The log.** The quote in a `closed` line is printable ASCII, whatever the client sent. A
   connection that's closed with an error is reported to the log once. That isn't proved for `idle`
   and `line-too-long`, which are tested, or for a `full` that's due to the machine's own limit on
-  connections, which has no test. What the line says, and hiding tokens in it, are only tested.
+  connections, which has no test. What the line says, and which lines are hidden, are only tested.
 
 The proofs say nothing about a call that panics or never ends. Indexes and sums that aren't proved
 safe are checked at run time, as is a lookup of a scientist by their id. A failed check undoes that
@@ -231,9 +234,9 @@ Also only tested:
   longer between readings than their slowest interval, however the plan changes.
 - Reading the catalog and the commands, and the limits on scientists and subscriptions.
 - That the broker only starts if all of its tokens meet the rule, and that each of them then signs in.
-- That no reply or log line shows a token, and the limit on guessing one. But someone who knows 10
-  bytes in a row of a token can work out the rest, from the log or by timing replies (REVIEWS.md). So
-  make the whole token random, with no fixed start.
+- That replies and the log are the same however near a wrong guess is to a token, that timing
+  `error bad-line` finds no digit of one, and the limit on guessing. After it starts, the broker only
+  compares a guess with a token by its SHA-256 hash.
 - Takeovers, timeouts, races between clients, and that a scientist who stops reading holds up nobody
   and loses their share of the link.
 - The largest sizes: 1000 measurements, and 200 scientists with 100 subscriptions each. There a new

@@ -37,8 +37,8 @@ pub fn serve(
   }
 
   match auth_throttle.verify_token_text(connection.socket, token, tokens.hashed) {
-    :valid(name) if tokens.appear_in(name) => Log.line("a gateway whose name has a token signed in")
-    :valid(name) => Log.line("gateway {name} signed in")
+    :valid(name) if tokens.safe_names.has(name) => Log.line("gateway {name} signed in")
+    :valid(_) => Log.line("a gateway whose name has a token signed in")
     :invalid => fail Refusal.bad_token
     :try_later => fail Refusal.try_later
   }

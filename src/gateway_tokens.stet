@@ -18,40 +18,9 @@ pub proof fn allowed_token_fits_a_line(token: Str, capacity: BitsPerSecond) {
   claim "gateway {token} {capacity}".size <= protocol.max_line_size
 }
 
-pub type Tokens { pub readonly hashed: config.Tokens, texts: List<Text> }
-
-pub fn Tokens.appear_in(self, text: Str) -> Bool { @texts.any(token => text.contains(token)) }
-
-// The shortest token still scores this with a byte wrong, missing or extra, or with two swapped.
-// It mustn't be much lower, or someone who reads the log could find a token a piece at a time, by
-// seeing which of their guesses are hidden.
-const min_likeness = 11
-
-// Whether the bytes may hold a token, a mistyped one or a long piece of one. Case, spaces and
-// unprintable bytes make no difference.
-pub fn Tokens.resemble(self, bytes: [u8]) -> Bool {
-  visible = bytes.filter(byte => byte is '!'..='~').lower_ascii()
-  visible.size >= min_likeness
-    and @texts.any(token => likeness(visible, token.lower_ascii()) >= min_likeness)
-}
-
-// Lines up any stretch of `a` with any stretch of `b`, and returns the best score: 1 for each byte
-// that matches, less 2 for each that's wrong, missing or extra. This is Smith-Waterman alignment.
-// It never stops early, since a client could time it.
-fn likeness(a: [u8], b: [u8]) -> Int {
-  var best = 0, scores = List.filled(b.size + 1, 0)
-  for byte in a {
-    var diagonal = 0
-    for at, other in b {
-      paired = diagonal + if byte == other { 1 } else { -2 }
-      diagonal = scores[at + 1]
-      scores[at + 1] = max(max(paired, 0), max(scores[at], diagonal) - 2)
-      best = max(best, scores[at + 1])
-    }
-  }
-
-  best
-}
+// No token's text is kept, so nothing that a client sends can be compared with one a piece at a
+// time. A name is only safe to log if it has no token in it.
+pub type Tokens { pub readonly hashed: config.Tokens, pub readonly safe_names: List<Text> }
 
 // The library allows tokens that we don't, and only keeps their hashes. So we read the setting too.
 pub fn from_env() -> Tokens {
@@ -61,7 +30,8 @@ pub fn from_env() -> Tokens {
 
   // The library's own message would suggest `{}`, and longer tokens.
   hashed = config.tokens_from_env("GATEWAY_TOKENS") catch _ { fail refusal() }
-  Tokens { hashed, texts: tokens }
+  safe_names = hashed.names().filter(name => not tokens.any(token => name.contains(token)))
+  Tokens { hashed, safe_names }
 }
 
 // This has to find the same tokens as the library, in any setting that the library accepts.

@@ -56,7 +56,7 @@ fn main() {
       talk.options,
       port => Console.line("listening on {options.listen.line_with_port(port)}"),
       connection => talk.handle_connection(edit connection, tokens),
-      (socket, reason) => talk.send_goodbye(socket, reason, tokens),
+      talk.send_goodbye,
       background: settling.keep_time,
     )
     if not has_listened { tasks.quit(1) }

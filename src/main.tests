@@ -298,7 +298,7 @@ test "anyone who keeps guessing is told to try later, which doesn't lock the gat
 
     since = checkpoint()
     expect send_from(address, "gateway guess 9000\n") == "error try-later\n"
-    expect closings(since) == [`closed 127.0.0.1 try-later "gateway [hidden] 9000"`]
+    expect closings(since) == [`closed 127.0.0.1 try-later "[hidden]"`]
     expect receive("ann") == ""
 
     wait(2s)
@@ -802,37 +802,37 @@ test "a quote leaves out the line's ending" with scenarios {
   })
 }
 
-test "the log quotes 80 bytes of a long line, and none of one that's too long" with scenarios {
+test "the log hides a long line, and has no quote for one that's too long" with scenarios {
   with_broker(() => {
     since = checkpoint()
     for size in [80, 81, 5000] { _ = send_last("s{size}", "x".repeat(size) + "\n") }
-    quoted = "closed 127.0.0.1 bad-line \"{"x".repeat(80)}\""
-    expect since.log_lines() == [quoted, quoted + "...", "closed 127.0.0.1 line-too-long"]
+    hidden = `closed 127.0.0.1 bad-line "[hidden]"`
+    expect since.log_lines() == [hidden, hidden, "closed 127.0.0.1 line-too-long"]
   })
 }
 
-test "a quote escapes bytes that can't be printed" with scenarios {
+test "the log hides a line with bytes that can't be printed" with scenarios {
   with_broker(() => {
     since = checkpoint()
     reply = write_bytes("ann", concat(["list", [27], "[2J", [255], "\n"]), 1s)
     expect reply.bytes().utf8_lossy() == "error bad-line\n"
-    expect since.log_lines() == [`closed 127.0.0.1 bad-line "list\x1b[2J\xff"`]
+    expect since.log_lines() == [`closed 127.0.0.1 bad-line "[hidden]"`]
   })
 }
 
-test "a refused sign-in is quoted without its token, right or wrong" with scenarios {
-  (line, logged) = each(
-    ("gateway {token} 1180.5", `bad-capacity "gateway [hidden] 1180.5"`),
-    ("gateway {token[1..]} 1200", `bad-token "gateway [hidden] 1200"`),
-    ("gateway guess 1200", `bad-token "gateway [hidden] 1200"`),
-    ("gateway 1200 {token}", `bad-token "gateway [hidden] [hidden]"`),
-    ("gateway {token}", `bad-line "gateway [hidden]"`),
-    ("gatway {token} 1200", `bad-line "gatway [hidden] 1200"`),
+test "a refused sign-in is hidden, whether its token is right or wrong" with scenarios {
+  (line, code) = each(
+    ("gateway {token} 1180.5", "bad-capacity"),
+    ("gateway {token[1..]} 1200", "bad-token"),
+    ("gateway guess 1200", "bad-token"),
+    ("gateway 1200 {token}", "bad-token"),
+    ("gateway {token}", "bad-line"),
+    ("gatway {token} 1200", "bad-line"),
   )
   with_broker(() => {
     since = checkpoint()
     _ = send_last("link", line + "\n")
-    expect closings(since) == ["closed 127.0.0.1 {logged}"]
+    expect closings(since) == ["closed 127.0.0.1 {code} \"[hidden]\""]
   })
 }
 
@@ -843,7 +843,7 @@ test "no token is quoted, whoever sends it and whenever" with scenarios {
     _ = send("client", first_line)
     since = checkpoint()
     expect send_last("client", "sign in as {each(token, spare)}\n") == "error bad-line\n"
-    expect closings(since) == [`closed 127.0.0.1 bad-line "sign in as [hidden]"`]
+    expect closings(since) == [`closed 127.0.0.1 bad-line "[hidden]"`]
   })
 }
 

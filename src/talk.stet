@@ -25,7 +25,7 @@ pub fn handle_connection(edit connection: listener.Connection, tokens: Tokens) {
   address = connection.address()  // It can't be found once the client has reset the connection.
   var line = List<u8>()
   serve(edit connection, edit line, tokens) catch Refusal(refusal) {
-    closing.log(address, refusal, line, tokens)
+    closing.log(address, refusal, line)
     connection.send(protocol.error_line(refusal))
   }
 }
@@ -45,7 +45,7 @@ fn serve(edit connection: listener.Connection, edit line: List<u8>, tokens: Toke
 }
 
 // The listener calls this whenever a connection ends, unless handle_connection returned normally.
-pub fn send_goodbye(socket: net.Conn, reason: listener.EndReason, tokens: Tokens) {
+pub fn send_goodbye(socket: net.Conn, reason: listener.EndReason) {
   refusal: Refusal = match reason {
     :full => :full
     :idle => :idle
@@ -53,6 +53,6 @@ pub fn send_goodbye(socket: net.Conn, reason: listener.EndReason, tokens: Tokens
     :draining | :stopped(_) | :closed | :aborted => return
   }
 
-  closing.log(Sockets.peer_address(socket)?.endpoint()?.address, refusal, [], tokens)
+  closing.log(Sockets.peer_address(socket)?.endpoint()?.address, refusal, [])
   _ = Net.write(socket, protocol.error_line(refusal))
 }

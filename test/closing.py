@@ -1,6 +1,6 @@
 #!/usr/bin/env python3
 # The built broker's log names the machine that was cut off. A scene can't show that, since all of
-# its clients are at 127.0.0.1. It also has every line when many send the costliest one at once.
+# its clients are at 127.0.0.1. It also has every line when many send the longest one at once.
 import os
 import signal
 import socket
@@ -50,10 +50,9 @@ def check_longest_lines():
         replies = list(pool.map(lambda _: refused("127.0.0.11", b'"' * 4096), range(200)))
 
     assert replies == ["error bad-line\n"] * 200
-    escaped = "\\x22" * 80
     return [
-        'closed 127.0.0.10 bad-capacity "gateway [hidden]"...',
-        *[f'closed 127.0.0.11 bad-line "{escaped}"...'] * 200,
+        'closed 127.0.0.10 bad-capacity "[hidden]"',
+        *['closed 127.0.0.11 bad-line "[hidden]"'] * 200,
     ]
 
 
