@@ -765,6 +765,48 @@ test "a ship full of scientists doesn't keep the gateway out" with scenarios {
   })
 }
 
+type GatewayLine = reading | longest_reading | capacity | refused
+type Backlog = List<GatewayLine> where it.size <= 30
+
+table Command | line: Str                    | reply: Str {
+  subscribe   | "subscribe temp 1000 1000\n" | "ok"
+  list        | "list\n"                     | "measurements"
+  link        | "link\n"                     | "link"
+}
+
+// Work takes no time in a scene, so this counts the commands that run between the gateway's first
+// line and its fade.
+test "whatever the gateway sent before a fade, it's heeded before scientists' queued commands" (
+  backlog: Backlog,
+  command: Command,
+) with scenarios {
+  kinds = [GatewayLine.reading] + backlog
+  lines = List.filled_by(kinds.size, i => match kinds[i] {
+    :reading => readings("depth", [i])
+    :longest_reading => "reading depth {i * 1000} ".pad_end(4096, 'f') + "\n"
+    :capacity => "capacity {2000 + i}\n"
+    :refused => "reading oxygen 0 1\n"
+  })
+
+  with_broker(() => {
+    _ = connect_gateway(2000)
+    for who in Scientist.all { _ = send(who.name, "subscribe depth 1000 1000\n") }
+    (_, heard) = tasks.all(
+      () => send("link", lines.join("") + "capacity 1000\n"),
+      () => tasks.map(Scientist.all, who => send(who.name, command.line.repeat(40))),
+    )
+
+    for text in heard {
+      (before, after) = text.cut_text("suspended depth no-room\n")
+      (_, since_first_line) = before.cut_text(lines[0])
+      expect after is not none and since_first_line?.count(command.reply) is some(0 | 1)
+      expect text.count(command.reply) == 40
+      expect before.lines().filter(line => line.starts_with("reading"))
+        == lines.filter(line => line.starts_with("reading depth")).join("").lines()
+    }
+  })
+}
+
 fn closings(since: Checkpoint) -> List<Text> {
   since.log_lines().filter(line => line.starts_with("closed"))
 }
