@@ -7,7 +7,8 @@ None.
 ## Rules that must always hold
 
 1. The plan never asks for more than the capacity last stated, and never touches the crew's share,
-   even for a moment.
+   even for a moment. At the largest sizes, a fade gets its plan and its suspensions within 2 s, with
+   no reading lost or reordered, however busy the scientists are.
 2. A measurement is paid for once, however many of us want it, and isn't sent faster than any of
    us asked for.
 3. If my slowest acceptable interval can't be met, I'm told that I'm suspended, and I'm told again
@@ -67,6 +68,8 @@ None.
 - The link's own losses and delays can leave a gap longer than the slowest interval, with no notice.
 - Readings that come faster than the plan says, as they do until a slower plan reaches the
   submersible, may reach a scientist more often than they were told.
+- While the gateway has lines waiting, a scientist's command waits for them, for up to a second. Their
+  readings and notices don't wait.
 - If an interval changes several times before a scientist can be sent it, they may get only the
   latest. Every suspension is sent.
 - A scientist who falls 512 KB behind gets what was queued and then `error too-slow`. One who reads

@@ -6,6 +6,7 @@ import server/listener
 import server/rate
 import ./broker { GatewayId, Shared }
 import ./gateway_tokens { Tokens }
+import ./priority { Priority }
 import ./protocol { Refusal }
 
 // Well under an outbox's size, so that a backlog of readings can't overflow one before its
@@ -20,6 +21,7 @@ unique type Session { id: GatewayId } cleanup disconnect(id)
 
 fn disconnect(id: GatewayId) {
   shared_state.change(Shared, (state, tx) => state.disconnect_gateway(edit tx, id))
+  Priority.end()
 }
 
 // Serves a connection whose first line was `gateway TOKEN CAPACITY`. It leaves the last line that
@@ -63,6 +65,7 @@ pub fn serve(
       () => shared_state.read(Shared, state => state.has_gateway_news(session.id)),
     ) else continue
 
+    priority.note_backlog(connection)
     run(edit connection, session.id, protocol.split(line))
     bytes_since_pause += line.size
     if bytes_since_pause >= bytes_between_pauses {

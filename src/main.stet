@@ -14,6 +14,7 @@ import ./gateway
 import ./gateway_tokens
 import ./link { Damping, Percent }
 import ./plan { BitsPerSecond }
+import ./priority { Hold, Priority }
 import ./protocol
 import ./schedule
 import ./settling
@@ -49,7 +50,7 @@ fn main() {
   }
 
   damping = Damping { wobble: options.wobble, settle: Duration.from_seconds(options.settle) }
-  with Shared = broker.new(measurements, options.crew_reserve, damping) {
+  with Shared = broker.new(measurements, options.crew_reserve, damping), Priority = Hold() {
     has_listened = listener.serve(
       options.listen.host,
       options.listen.port,

@@ -807,6 +807,33 @@ test "whatever the gateway sent before a fade, it's heeded before scientists' qu
   })
 }
 
+test "a gateway that's stuck with lines waiting only holds up commands for a second"
+    with scenarios {
+  with_broker(() => {
+    _ = send("ann", "subscribe depth 1000 1000\n")
+
+    // It reads none of its plans, which fill its socket before the broker has read all of this.
+    stuck = net.connect("127.0.0.1", 8090) catch e { panic("can't connect: {e}") }
+    _ = Net.write(stuck, "gateway {token} 2000\n" + "capacity 2000\n".repeat(4000))
+    expect receive("ann") == "active depth 1000\n"
+    expect write_bytes("ann", "link\n", 500ms).bytes().is_empty()
+    expect receive("ann") == "link 2000 2000 0\n"
+    expect write_bytes("ann", "link\n", 10ms).bytes().utf8_lossy() == "link 2000 2000 0\n"
+  })
+}
+
+test "a scientist whose command is held is still sent a backlog that would overflow their outbox"
+    with scenarios {
+  lines = List.filled_by(200, i => "reading depth {i * 1000} {"f".repeat(4000)}\n").join("")
+  with_broker(() => {
+    _ = connect_gateway(2000)
+    _ = send("ann", "subscribe depth 1000 1000\n")
+    (_, heard) = tasks.all(() => send("link", lines), () => send("ann", "link\n".repeat(5)))
+    expect heard.count("link 2000 2000 0\n") == 5
+    expect heard.replace("link 2000 2000 0\n", "") == lines
+  })
+}
+
 fn closings(since: Checkpoint) -> List<Text> {
   since.log_lines().filter(line => line.starts_with("closed"))
 }

@@ -2,8 +2,10 @@
 import net
 import shared_state
 import sockets { OptionValue, SocketOption }
+import tasks
 import server/listener
 import ./broker { Shared }
+import ./priority { Priority }
 import ./protocol { Refusal }
 import ./schedule { ScientistId }
 
@@ -24,18 +26,33 @@ pub fn serve(edit connection: listener.Connection, edit line: List<u8>, first_wo
   drop_if_unreachable(connection.socket)
   run(edit connection, session.id, first_words)
   loop {
-    (news, is_too_slow) = shared_state.change(Shared, (state, _) => state.take_news(session.id))
-    connection.send(news)
-    if is_too_slow { fail Refusal.too_slow }
-
-    connection.mark_idle()
+    send_news(edit connection, session.id)
     line = connection.read_line_or(
       protocol.max_line_size,
       broker.news_for(session.id),
-      () => shared_state.read(Shared, state => state.has_news_for(session.id)),
+      () => has_news(session.id),
     ) else continue
 
     run(edit connection, session.id, protocol.split(line))
+  }
+}
+
+fn has_news(id: ScientistId) -> Bool { shared_state.read(Shared, state => state.has_news_for(id)) }
+
+fn send_news(edit connection: listener.Connection, id: ScientistId) {
+  (news, is_too_slow) = shared_state.change(Shared, (state, _) => state.take_news(id))
+  connection.send(news)
+  if is_too_slow { fail Refusal.too_slow }
+  connection.mark_idle()
+}
+
+// Waits out the hold that's under way, but not a later one. The gateway's lines keep making news,
+// which has to go out meanwhile, or it could overflow the outbox.
+fn give_way_to_gateway(edit connection: listener.Connection, id: ScientistId) {
+  deadline = Priority.deadline(Clock.monotonic()) else return
+  while Priority.deadline(Clock.monotonic()) == deadline and tasks.sleep(1ms) is :woke {
+    if has_news(id) { send_news(edit connection, id) }
+    connection.flush()
   }
 }
 
@@ -58,6 +75,7 @@ fn drop_if_unreachable(socket: net.Conn) {
 
 fn run(edit connection: listener.Connection, id: ScientistId, words: [Text]) {
   if words.is_empty() { return }
+  give_way_to_gateway(edit connection, id)
   shared_state.change(Shared, (state, tx) => {
     match protocol.parse_scientist_command(words, state.schedule.catalog.value) {
       :list => state.list(edit tx, id)
