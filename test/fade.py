@@ -12,7 +12,6 @@ import time
 TOKEN = "0123456789abcdef0123456789abcdef"
 PORT = int(os.environ["PORT"])
 READINGS_PER_SECOND = 90
-FADE_AFTER = 18_000  # Of the 20,000 requests. Each takes longer than the last.
 
 
 class Client:
@@ -33,7 +32,10 @@ class Client:
 
 
 class Gateway(Client):
-    is_signed_in = has_empty_plan = False
+    def __init__(self, capacity):
+        super().__init__()
+        self.is_signed_in = self.has_empty_plan = False
+        self.send(f"gateway {TOKEN} {capacity}")
 
     def hear(self, lines):
         self.is_signed_in = True
@@ -43,8 +45,12 @@ class Gateway(Client):
 class Scientist(Client):
     def __init__(self, requests):
         super().__init__()
-        self.requests, self.accepted, self.suspended, self.readings = requests, 0, set(), []
-        self.send(f"subscribe {requests[0]}")
+        self.unsent, self.accepted, self.suspended, self.readings = requests, 0, set(), []
+
+    def subscribe(self, count):
+        if self.unsent:
+            self.send("\n".join(f"subscribe {request}" for request in self.unsent[:count]))
+            del self.unsent[:count]
 
     # The `active` lines are too many to look at one by one.
     def hear(self, lines):
@@ -52,12 +58,11 @@ class Scientist(Client):
         self.suspended.update(re.findall(r"suspended (\w+) no-room\n", lines))
         self.readings += map(int, re.findall(r"reading m0 (\d+) ", lines))
         if "ok\n" in lines:
-            self.accepted += 1
-            if self.accepted < len(self.requests):
-                self.send(f"subscribe {self.requests[self.accepted]}")
+            self.accepted += lines.count("ok\n")
+            self.subscribe(1)
 
     def is_suspended(self):
-        return len(self.suspended) >= self.accepted
+        return len(self.suspended) >= max(self.accepted, 1)
 
 
 def draw_requests(rng):
@@ -73,50 +78,73 @@ def listen():
         key.data.receive()
 
 
-def check():
-    gateway = Gateway()
-    gateway.send(f"gateway {TOKEN} 10000")
+def state_fade(gateway):
+    gateway.send("capacity 1000")
+    return gateway
+
+
+# Readings that the old gateway sent last may rightly be ignored.
+def take_over_with_fade(gateway):
+    selector.unregister(gateway.socket)
+    return Gateway(1000)
+
+
+# The scientists send `at_once` requests before they wait for an `ok`. The fade comes once `after`
+# of the 20,000 have been accepted, or when `seconds` have passed.
+def check(fade, at_once, after=20_000, seconds=600):
+    gateway = first_gateway = Gateway(10_000)
     while not gateway.is_signed_in:
         listen()
 
     # The first scientist is owed every reading of m0, which is every tenth that's sent.
     rng = random.Random(1)
     watcher = Scientist(["m0 1000 1000 high", *draw_requests(rng)[1:]])
+    watcher.subscribe(1)
     while not watcher.accepted:
         listen()
 
     scientists = [watcher] + [Scientist(draw_requests(rng)) for _ in range(199)]
+    for each in scientists[1:]:
+        each.subscribe(at_once)
+
     started, sent = time.monotonic(), 0
-    faded = owed = None
-    while not (gateway.has_empty_plan and all(each.is_suspended() for each in scientists)):
+    while sum(s.accepted for s in scientists) < after and time.monotonic() < started + seconds:
         listen()
         while sent < (time.monotonic() - started) * READINGS_PER_SECOND:
             name = rng.randrange(1, 1000) if sent % 10 else 0
             gateway.send(f"reading m{name} {sent * 100} 6490.2")
             sent += 1
-        if not faded and sum(each.accepted for each in scientists) >= FADE_AFTER:
-            gateway.send("capacity 1000")
-            faded, owed = time.monotonic(), list(range(0, sent * 100, 1000))
+
+    faded = time.monotonic()
+    gateway = fade(gateway)
+    while not (gateway.has_empty_plan and all(each.is_suspended() for each in scientists)):
+        listen()
 
     delay = time.monotonic() - faded
-    print(f"the fade came after {faded - started:.1f} s, and was heeded in {delay:.2f} s")
+    print(f"{fade.__name__}, with {at_once} at once: heeded in {delay:.2f} s")
     assert delay < 2
-    assert watcher.readings == owed
+    if gateway is first_gateway:
+        assert watcher.readings == list(range(0, sent * 100, 1000))
 
 
 with open("catalog.txt", "w") as catalog:
     catalog.writelines(f"m{i} 100\n" for i in range(1000))
 
-selector = selectors.DefaultSelector()
-options = f"--listen 127.0.0.1:{PORT} --catalog catalog.txt --crew-reserve 1000"
-broker = subprocess.Popen(
-    [os.environ["PROGRAM"], *options.split()],
-    env={"GATEWAY_TOKENS": f"ship:{TOKEN}"},
-    stdout=subprocess.PIPE,
-)
-try:
-    assert broker.stdout.readline().startswith(b"listening")
-    check()
-finally:
-    broker.kill()
-    broker.wait()
+for case in [
+    dict(fade=state_fade, at_once=1, after=18_000),  # Each request takes longer than the last.
+    dict(fade=state_fade, at_once=100, seconds=3),
+    dict(fade=take_over_with_fade, at_once=100, seconds=3),
+]:
+    selector = selectors.DefaultSelector()
+    options = f"--listen 127.0.0.1:{PORT} --catalog catalog.txt --crew-reserve 1000"
+    broker = subprocess.Popen(
+        [os.environ["PROGRAM"], *options.split()],
+        env={"GATEWAY_TOKENS": f"ship:{TOKEN}"},
+        stdout=subprocess.PIPE,
+    )
+    try:
+        assert broker.stdout.readline().startswith(b"listening")
+        check(**case)
+    finally:
+        broker.kill()
+        broker.wait()
