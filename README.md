@@ -239,9 +239,10 @@ Also only tested:
   compares a guess with a token by its SHA-256 hash.
 - Takeovers, timeouts, races between clients, and that a scientist who stops reading holds up nobody
   and loses their share of the link.
-- The largest sizes: 1000 measurements, and 200 scientists with 100 subscriptions each. There a new
-  capacity is answered in about 10 ms, or up to about 0.6 s while every scientist is sending commands.
-  If readings are arriving too, it can take far longer: 15 s has been seen (REVIEWS.md).
+- The largest sizes: 1000 measurements, and 200 scientists with 100 subscriptions each. There a fade
+  gets its plan and its suspensions within 2 s, while everyone is subscribing and 90 readings a second
+  arrive, and no reading is lost or reordered. It usually takes under half a second. The gateway's lines
+  are handled in order, so a backlog ahead of the fade adds about a second for each 7,000 readings.
 - That a scientist whose machine vanishes loses their share within two minutes, and a silent one
   keeps theirs. `stet test` checks that with a model of TCP's timers, which it gives the options that
   the broker set. To try the real timers, run `slow/vanish.py tmp/main` after `stet build`.

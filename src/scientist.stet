@@ -42,6 +42,7 @@ fn has_news(id: ScientistId) -> Bool { shared_state.read(Shared, state => state.
 fn send_news(edit connection: listener.Connection, id: ScientistId) {
   (news, is_too_slow) = shared_state.change(Shared, (state, _) => state.take_news(id))
   connection.send(news)
+  connection.flush()  // A suspension mustn't wait behind commands that were sent all at once.
   if is_too_slow { fail Refusal.too_slow }
   connection.mark_idle()
 }
@@ -52,7 +53,6 @@ fn give_way_to_gateway(edit connection: listener.Connection, id: ScientistId) {
   deadline = Priority.deadline(Clock.monotonic()) else return
   while Priority.deadline(Clock.monotonic()) == deadline and tasks.sleep(1ms) is :woke {
     if has_news(id) { send_news(edit connection, id) }
-    connection.flush()
   }
 }
 

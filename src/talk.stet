@@ -14,6 +14,7 @@ pub const options: listener.Options = listener.Options {
   read_timeout: 60s,
   shutdown_timeout: 4s,
   files_per_connection: 0,
+  queues_new_callers: false,  // A new gateway's capacity mustn't wait for busy scientists.
   limits: tasks.Limits { cpu: :per_slice(10s), memory: 16 << 20 },
 }
 
