@@ -48,11 +48,14 @@ fn send_news(edit connection: listener.Connection, id: ScientistId) {
 }
 
 // Waits out the hold that's under way, but not a later one. The gateway's lines keep making news,
-// which has to go out meanwhile, or it could overflow the outbox.
+// which has to go out meanwhile, or it could overflow the outbox. The last sleep lets everyone else
+// send theirs too, so that no suspension waits for our command.
 fn give_way_to_gateway(edit connection: listener.Connection, id: ScientistId) {
   deadline = Priority.deadline(Clock.monotonic()) else return
-  while Priority.deadline(Clock.monotonic()) == deadline and tasks.sleep(1ms) is :woke {
+  loop {
+    is_over = Priority.deadline(Clock.monotonic()) != deadline
     if has_news(id) { send_news(edit connection, id) }
+    if tasks.sleep(1ms) is not :woke or is_over { return }
   }
 }
 

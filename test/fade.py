@@ -13,6 +13,9 @@ TOKEN = "0123456789abcdef0123456789abcdef"
 PORT = int(os.environ["PORT"])
 READINGS_PER_SECOND = 90
 
+# Each request takes longer than the last, so slow/fade.sh tries a fade near the end.
+FADE_AFTER = int(os.environ.get("FADE_AFTER", 11_000))
+
 
 class Client:
     def __init__(self):
@@ -131,7 +134,7 @@ with open("catalog.txt", "w") as catalog:
     catalog.writelines(f"m{i} 100\n" for i in range(1000))
 
 for case in [
-    dict(fade=state_fade, at_once=1, after=18_000),  # Each request takes longer than the last.
+    dict(fade=state_fade, at_once=1, after=FADE_AFTER),
     dict(fade=state_fade, at_once=100, seconds=3),
     dict(fade=take_over_with_fade, at_once=100, seconds=3),
 ]:
