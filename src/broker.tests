@@ -1,3 +1,5 @@
+import ./submersible { Timer }
+
 // A replaced gateway's connection usually closes before it reads another line, so these call the
 // broker as one that had just read it would.
 const depth = 0
@@ -104,7 +106,7 @@ type Dive {
   gateway: GatewayId? = none,
   observers: List<Observer> = [],
   now: Size = 0,
-  last_taken: Int = 0,
+  timer: Timer = Timer(),
 }
 
 fn Dive.apply(edit self, change: Change) {
@@ -146,11 +148,10 @@ fn Dive.apply(edit self, change: Change) {
 
 fn Dive.tick(edit self) {
   @now += 1
-  if @broker.schedule.plan.interval(depth) is some(planned) and @now - @last_taken >= planned {
+  if @timer.tick(@broker.schedule.plan.interval(depth)) {
     var tx = Tx.for_test()
     gateway = @gateway else panic("there's a plan without a gateway")
     @broker.fan_out(edit tx, gateway, Reading { measurement: depth, taken: @now, value: "v{@now}" })
-    @last_taken = @now
   }
 
   @observe()

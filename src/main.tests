@@ -10,6 +10,7 @@ import server/scenarios {
   write_bytes,
 }
 import ./planner
+import ./submersible { Timer }
 
 const token = "0123456789abcdef0123456789abcdef"
 const catalog_text = "depth 100\ntemp 100\nsonar 1000\n"
@@ -1135,6 +1136,27 @@ fn is_affordable(line: Str) -> Bool {
   })
 
   bits == 0 or bits + 1000 * 3600 <= capacity * 3600
+}
+
+test "on a link that alternates, a submersible sends no more in an hour than science had room for"
+    with scenarios {
+  with_custom_broker(token, "image 16000\n", () => {
+    _ = connect_gateway(1200)
+    _ = send("ann", "subscribe image 10000 600000\n")
+    _ = receive("link")
+    var timer = Timer(), bits = 0
+    for turn in 0..360 {
+      (capacity, interval) = if turn % 2 == 0 { (1400, 40_000) } else { (1100, 160_000) }
+      expect send("link", "capacity {capacity}\n") == "plan {capacity} image={interval}\n"
+      for _ in 0..10_000 {
+        if timer.tick(interval) { bits += 16_000 }
+      }
+
+      wait(10s)
+    }
+
+    expect bits == 896_000  // There's room for 900,000.
+  })
 }
 
 // Ann has all of a link of 1100, and would take 1000 more.
