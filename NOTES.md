@@ -33,6 +33,8 @@ None.
     we'd have had without `--wobble`.
 13. Each connection that's closed with an error gets exactly one `closed` line in the log, in
     printable ASCII, whatever the client sent. Logging it changes nothing that any client is sent.
+14. However the capacity changes, a submersible that follows the plans by README.md's timer rule sends
+    no more in any period than science had room for, plus one reading of each measurement.
 
 ## Other rules
 

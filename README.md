@@ -112,10 +112,17 @@ The gateway is sent `plan CAPACITY NAME=INTERVAL …` whenever it states a capac
 CAPACITY is the stated capacity, and each plan replaces the last. The gateway should ignore one that
 names an older capacity, since a new one is on its way, and should stop the reporting while it isn't
 connected. Many `plan` lines only repeat the last one's intervals, so send a plan down only when its
-intervals have changed from those that the submersible is following. A measurement's next reading
-is due one interval after its last, so a new plan shouldn't restart the submersible's timers.
-The gateway has to keep reading, and act only on the latest plan. Once unread plans have filled its
-socket, the broker stops reading its lines, and drops it after a minute.
+intervals have changed from those that the submersible is following. The gateway has to keep reading,
+and act only on the latest plan. Once unread plans have filled its socket, the broker stops reading
+its lines, and drops it after a minute.
+
+The submersible has to time its readings by this rule. Each millisecond, a measurement earns one over
+its planned interval, and a reading is due when it has earned a whole one. It starts at nothing,
+carries any fraction over, and earns nothing while it's out of the plan. So a new plan doesn't restart
+a timer: after 10 s at `image=40000` and 10 s at `image=160000`, it has earned 5/16 of a reading. Then
+however the capacity changes, it sends no more in any period than science had room for, plus one
+reading of each measurement. That takes each plan to reach it at once. Until a slower plan does, it
+sends at the old one's rate.
 
 The link has to interleave readings, so that small ones go up while a large one is still on its way.
 The broker only fits the plan's average rate to the capacity. On a link that sends one reading at a
@@ -230,8 +237,12 @@ Also only tested:
 - The whole plan, against a slow model, with up to 40 measurements of any size and interval.
 - Every line that each client is sent, against a model of the broker, over drawn runs of
   subscriptions, readings, departures, settlings, and lost and replaced gateways.
-- That if the submersible follows each plan and the link loses nothing, nobody who's active waits
-  longer between readings than their slowest interval, however the plan changes.
+- That a submersible that follows each plan by the timer rule sends no more in any period than science
+  had room for, plus one reading of each measurement.
+- That if the submersible follows each plan by the timer rule and the link loses nothing, nobody who's
+  active waits longer than their slowest interval for a reading, however the plan changes. The wait
+  counts from their last reading, or from when they became active or asked for a shorter slowest
+  interval, if that's later.
 - Reading the catalog and the commands, and the limits on scientists and subscriptions.
 - That the broker only starts if all of its tokens meet the rule, and that each of them then signs in.
 - That replies and the log are the same however near a wrong guess is to a token, that timing

@@ -96,6 +96,7 @@ data Observer {
   id: ScientistId,
   slowest: Int? = none,
   active_since: Int? = none,
+  stricter_since: Int = 0,
   last_taken: Int = -1,
   deadline: Int? = none,  // For their next reading.
 }
@@ -122,11 +123,15 @@ fn Dive.apply(edit self, change: Change) {
 
       @broker.subscribe(edit tx, @observers[seat].id, request)
       edit observer = @observers[seat]
-      observer.slowest = request.slowest
+      if observer.slowest is some(before) and request.slowest < before {
+        observer.stricter_since = @now
+      }
 
-      // A stricter request can't shorten a wait that has already begun.
+      // A stricter request counts from when it's made, but doesn't put off a reading that's owed.
+      observer.slowest = request.slowest
+      began = max(observer.last_taken, observer.active_since else 0)
       observer.deadline =
-        observer.deadline.map(at => max(at, observer.last_taken + request.slowest))
+        observer.deadline.map(at => min(max(at, began + request.slowest), @now + request.slowest))
     }
     :unsubscribe(seat) => if @observers[seat].slowest is not none {
       @broker.unsubscribe(edit tx, @observers[seat].id, depth)
@@ -168,7 +173,10 @@ fn Dive.observe(edit self) {
 fn Observer.hear(edit self, line: Str, now: Int) {
   match line.words().list() {
     ["ok"] => {}
-    ["active", ..] => @active_since = @active_since else now
+    ["active", ..] => if @active_since is none {
+      @active_since = now
+      @deadline = @slowest.map(slowest => now + slowest)
+    }
     ["suspended", ..] => {
       @active_since = none
       @deadline = none
@@ -178,7 +186,7 @@ fn Observer.hear(edit self, line: Str, now: Int) {
       since = @active_since else panic("a reading for someone who isn't active")
       expect taken > max(since, @last_taken) and value == "v{taken}"
       @last_taken = taken
-      @deadline = @slowest.map(slowest => taken + slowest)
+      @deadline = @slowest.map(slowest => max(taken, @stricter_since) + slowest)
     }
     else => panic("an unexpected line")
   }
@@ -192,13 +200,21 @@ const opening: List<(Change, Milliseconds)> = [
   (:subscribe(0, 4, 30), 25),
 ]
 
-test "however the plan changes, nobody who's active waits past their slowest interval" (
-  changes: Changes,
-) {
+fn check_waits(changes: Changes) {
   var dive = Dive { broker: new_broker(catalog.parse("depth 1"), 0) }
   for _ in 0..3 { dive.observers.push(Observer { id: dive.broker.join() }) }
   for (change, ms) in opening + changes {
     dive.apply(change)
     for _ in 0..ms { dive.tick() }
   }
+}
+
+test "however the plan changes, nobody who's active waits past their slowest interval" (
+  changes: Changes,
+) {
+  check_waits(changes)
+}
+
+test "a stricter request counts from when it's made, even if an older reading is then released" {
+  check_waits([(:subscribe(0, 1, 1), 2), (:subscribe(2, 1, 4), 1), (:subscribe(2, 5, 5), 30)])
 }

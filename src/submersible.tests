@@ -6,17 +6,30 @@ import ./plan { Interval }
 import ./planner { Importance, Request }
 import ./schedule { Schedule, ScientistId }
 
-pub type Timer { since_last: Int = 0 }
+// It has earned exactly `earned / whole` of a reading.
+pub type Timer { earned: Int = 0, whole: Int = 1 }
 
 pub fn Timer.new() -> Timer { Timer {} }
 
 // Lets a millisecond pass under this planned interval, and returns whether a reading is due.
 pub fn Timer.tick(edit self, planned: Interval?) -> Bool {
-  @since_last += 1
   interval = planned else return false
-  if @since_last < interval { return false }
-  @since_last = 0
+  scale = interval / @whole.gcd(interval)
+  @whole *= scale
+  @earned = @earned * scale + @whole / interval
+  if @earned < @whole { return false }
+  @earned -= @whole
   true
+}
+
+test "a timer starts at nothing, carries fractions over, and earns nothing out of the plan" {
+  plans: List<Interval?> = [3, 3, 3, 3, none, none, 2, 2, 3, 3, 1]
+  var timer = Timer(), due = List<Int>()
+  for ms, planned in plans {
+    if timer.tick(planned) { due.push(ms) }
+  }
+
+  expect due == [2, 7, 9, 10]
 }
 
 type Sensor = Int where 0 <= it <= 2
