@@ -190,6 +190,9 @@ Nothing is proved about how soon that happens.
   That holds over any length of time, counting one reading for each whole interval. If the reserve
   leaves nothing, the plan sends nothing. Whenever the plan changes, it's marked to be sent to the
   gateway.
+- **Changing plans.** A submersible that follows the timer rule, and has each plan from the moment
+  it's made, sends no more in any period than the stated capacities left for science, plus one reading
+  of each measurement. This is about a model of that rule, since the submersible's code isn't here.
 - **The working capacity.** It's never above the stated one, or more than PERCENT percent below it.
   Given when each capacity was stated and the time now, it starts, falls, jumps and settles as above.
   So only a jump raises it within SECONDS of its last change, counting a settling from when it was
@@ -237,8 +240,6 @@ Also only tested:
 - The whole plan, against a slow model, with up to 40 measurements of any size and interval.
 - Every line that each client is sent, against a model of the broker, over drawn runs of
   subscriptions, readings, departures, settlings, and lost and replaced gateways.
-- That a submersible that follows each plan by the timer rule sends no more in any period than science
-  had room for, plus one reading of each measurement.
 - That if the submersible follows each plan by the timer rule and the link loses nothing, nobody who's
   active waits longer than their slowest interval for a reading, however the plan changes. The wait
   counts from their last reading, or from when they became active or asked for a shorter slowest

@@ -1,5 +1,7 @@
 // The link's capacity, everyone's subscriptions, and the plan that follows from them. Every change
 // rebuilds the plan, and returns the notices that scientists have to be sent because of it.
+part proofs/submersible
+
 import ./catalog { Catalog, MeasurementId }
 import ./link { Damping, Link }
 import ./plan { BitsPerSecond, Interval, Plan }

@@ -1,5 +1,6 @@
 import ./catalog
 import ./planner { Importance }
+import ./submersible { Timer }
 
 const ann = ScientistId(1)
 const bo = ScientistId(2)
@@ -59,4 +60,21 @@ test "a scientist only withdraws their own subscriptions" {
   expect schedule.subscriptions.size == 3
   expect schedule.unsubscribe_all(bo) == []
   expect schedule.plan.slots.map(slot => slot.interval else 0) == [0, 1000]
+}
+
+type Capacity = Int where 900 <= it <= 2000
+type Capacities = List<Capacity> where it.size <= 20
+
+test "the proofs' submersible sends as many bits as the tests' one" (capacities: Capacities) {
+  var schedule = Schedule(catalog.parse("depth 2"), 1000, Damping { wobble: 0, settle: 1s })
+  wish = Request { measurement: depth, desired: 1, slowest: 7, importance: :normal }
+  _ = schedule.subscribe(ann, wish)
+  var dive = List<Schedule>(), timer = Timer(), bits = 0
+  for capacity in capacities {
+    _ = schedule.set_capacity(capacity, now)
+    dive.push(schedule)
+    if timer.tick(schedule.plan.interval(depth)) { bits += 2 }
+  }
+
+  claim bits_due(dive, [2], 420) == bits  // Every interval up to 7 divides 420.
 }
