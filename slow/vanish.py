@@ -1,6 +1,6 @@
 #!/usr/bin/env python3
-"""A scientist whose machine vanishes gives up their share of the link within two minutes, and
-one who's only silent keeps theirs.
+"""A scientist whose machine vanishes gives up their share of the link within two minutes, and is
+logged once as lost. One who's only silent keeps theirs, and one who hangs up isn't logged.
 
 This needs Linux and real time. Run it after `stet build`: slow/vanish.py tmp/main
 """
@@ -47,6 +47,11 @@ def check(port, names):
         scientist.send(f"subscribe {name} 1000 1000")
         scientist.wait_for("active")
 
+    leaver = Client(port)
+    leaver.send("subscribe here.quiet 1000 1000")
+    leaver.wait_for("active")
+    leaver.socket.shutdown(socket.SHUT_RDWR)
+
     time.sleep(1)  # Until all that they've been sent is acknowledged.
     for name, scientist in scientists.items():
         if name.startswith("gone"):
@@ -75,12 +80,17 @@ def main():
         catalog.flush()
         options = ["--listen", "127.0.0.1:0", "--catalog", catalog.name, "--crew-reserve", "1000"]
         settings = {**os.environ, "GATEWAY_TOKENS": f"ship:{TOKEN}"}
-        broker = subprocess.Popen([sys.argv[1], *options], env=settings, stdout=subprocess.PIPE)
+        broker = subprocess.Popen(
+            [sys.argv[1], *options], env=settings, stdout=subprocess.PIPE, stderr=subprocess.PIPE
+        )
         try:
             check(int(broker.stdout.readline().split(b":")[-1]), names)
         finally:
             broker.kill()
-            broker.wait()
+            log = broker.communicate()[1].decode()
+
+    closings = [line for line in log.splitlines() if line.startswith("closed")]
+    assert closings == ["closed 127.0.0.1 lost" for name in names if name.startswith("gone")], log
 
 
 main()

@@ -676,6 +676,7 @@ test "a scientist who reads nothing for a minute is dropped, and their share goe
     expect send("ann", "subscribe temp 1000 1000\n") == "ok\nsuspended temp no-room\n"
     _ = receive("link")
 
+    since = checkpoint()
     lines = List.filled_by(count, i => "reading depth {i * 1000} {"f".repeat(4000)}\n")
     expect send("link", lines.join("")) == ""
     wait(55s)
@@ -683,6 +684,7 @@ test "a scientist who reads nothing for a minute is dropped, and their share goe
     wait(6s)
     expect receive("link") == "plan 1100 temp=1000\n"
     expect receive("ann") == "active temp 1000\n"
+    expect closings(since) == ["closed 127.0.0.1 lost"]
     expect lines.join("").starts_with(send_last("stuck", ""))
   })
 }
