@@ -1072,6 +1072,50 @@ test "an error that leaves the connection open isn't logged, nor is hanging up o
   })
 }
 
+type Ending = hangs_up | resets | stops_reading | mistypes | overlong_line
+type UnreadCount = Int where 0 <= it <= 200
+
+test "however a scientist's subscriptions end, the log has one line for it, unless they hung up" (
+  ending: Ending,
+  unread: UnreadCount,
+  is_mid_line: Bool,
+) with scenarios {
+  with_broker(() => {
+    _ = connect_gateway(2000)
+    since = checkpoint()
+    ann = net.connect("127.0.0.1", 8090) catch e { panic("can't connect: {e}") }
+    _ = Net.write(ann, "subscribe depth 1000 1000\n" + if is_mid_line { "subscr" } else { "" })
+    expect receive("link") == "plan 2000 depth=1000\n"
+
+    count = match ending {
+      :hangs_up => 0
+      :stops_reading => unread + 20  // That's more than her socket holds.
+      :resets | :mistypes | :overlong_line => unread
+    }
+
+    lines = List.filled_by(count, i => "reading depth {i * 1000} {"f".repeat(4000)}\n")
+    var plans = send("link", lines.join(""))
+    match ending {
+      :hangs_up => Net.shutdown(ann)
+      :resets => {
+        Net.reset_on_close(ann)
+        Net.close(ann)
+      }
+      :stops_reading => {}
+      :mistypes => _ = Net.write(ann, "oops\n")
+      :overlong_line => _ = Net.write(ann, "x".repeat(5000) + "\n")
+    }
+
+    for _ in 0..4 {
+      wait(30s)
+      plans.add(send("link", "capacity 2000\n"))
+    }
+
+    expect last_line(plans) == "plan 2000"
+    expect closings(since).size == if ending is :hangs_up { 0 } else { 1 }
+  })
+}
+
 test "a replaced gateway is logged once, whether or not it was sending a line" with scenarios {
   line = each("", "capacity 1200\n", "reading depth 0 1\n")
   with_broker(() => {

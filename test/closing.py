@@ -43,6 +43,30 @@ def check_reset():
     return ['closed 127.0.0.9 bad-line "bye"']
 
 
+# The broker is paused, so that it has readings for a scientist by the time they've hung up. Its
+# writes then fail as they do after a reset, but only the one who did reset is logged.
+def check_hang_ups():
+    with connect("127.0.0.1") as gateway:
+        gateway.sendall(f"gateway {TOKEN} 2000\n".encode())
+        assert gateway.recv(100) == b"plan 2000\n"
+        orderly, abrupt = connect("127.0.0.12"), connect("127.0.0.13")
+        for client in orderly, abrupt:
+            client.sendall(b"subscribe depth 1000 1000\n")
+            assert client.recv(100) == b"ok\nactive depth 1000\n"
+
+        broker.send_signal(signal.SIGSTOP)
+        os.waitpid(broker.pid, os.WUNTRACED)
+        gateway.sendall(b"".join(b"reading depth %d 1\n" % (i * 1000) for i in range(50)))
+        orderly.sendall(b"link\n" * 5)
+        orderly.close()
+        abrupt.setsockopt(socket.SOL_SOCKET, socket.SO_LINGER, struct.pack("ii", 1, 0))
+        abrupt.close()
+        broker.send_signal(signal.SIGCONT)
+        assert b"plan 2000\n" in gateway.makefile("rb")
+
+    return ["closed 127.0.0.13 lost"]
+
+
 def check_longest_lines():
     sign_in = f"gateway {LONGEST_TOKEN} 1000000001".encode()
     assert refused("127.0.0.10", sign_in) == "error bad-capacity\n"
@@ -70,7 +94,7 @@ with open("log", "w") as log:
 
 try:
     assert broker.stdout.readline().startswith(b"listening")
-    expected = check_addresses() + check_reset() + check_longest_lines()
+    expected = check_addresses() + check_reset() + check_hang_ups() + check_longest_lines()
 finally:
     broker.terminate()
     broker.wait(10)
