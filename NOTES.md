@@ -35,6 +35,8 @@ None.
     printable ASCII, whatever the client sent. Logging it changes nothing that any client is sent.
 14. However the capacity changes, a submersible that follows the plans by README.md's timer rule sends
     no more in any period than science had room for, plus one reading of each measurement.
+15. No scientist is cut off without a line in the log. One who's given up on gets `closed ADDRESS lost`,
+    once, and one who hangs up in an orderly way gets no `closed` line.
 
 ## Other rules
 
@@ -74,9 +76,8 @@ None.
   readings and notices don't wait.
 - If an interval changes several times before a scientist can be sent it, they may get only the
   latest. Every suspension is sent.
-- A scientist who falls 512 KB behind gets what was queued and then `error too-slow`. One who reads
-  nothing for 55 s once their own machine's buffer is full is disconnected. Their
-  subscriptions end then.
+- A scientist who falls 512 KB behind gets what was queued and then `error too-slow`. If their machine
+  takes nothing for 55 s first, they're `lost` instead, even if they're still reading slowly.
 - A scientist is disconnected once their machine hasn't answered for 55 s to two minutes, even if the
   cause is an outage of the ship's network.
 - There's room for 200 scientists, with 100 subscriptions each. The gateway isn't one of the 200.
@@ -84,6 +85,7 @@ None.
 - A connection has a minute to send the whole of its first line. After that a scientist may stay
   silent, even partway through a line, and their blank lines are ignored.
 - A gateway's sign-in is logged with its token's name, unless that name has any of the tokens in it.
+- A scientist who closes their connection with lines unread resets it, and so is logged as `lost`.
 - A `closed` line is logged even if the client has gone before its `error` line can be sent.
 - After 30 tries with a token under 16 bytes, an address gets `try-later`, with one more try every
   2 seconds. A longer token is always checked, so that guessers can't lock the gateway out. Use a

@@ -134,19 +134,36 @@ A refused line gets `error CODE`. The connection stays open after `unknown-measu
 closed after `bad-line`, `line-too-long`, `bad-token`, `try-later`, `bad-capacity`, `replaced`, `full`,
 `idle` and `too-slow`.
 
+## Keeping up
+
+The broker gives up on a scientist whose machine takes nothing that it's sent for 55 s, or doesn't
+answer. Their subscriptions end, and the connection is reset with no `error` line. What their machine
+already holds can still be read, and the rest is lost.
+
+**After a backlog, read at least 10 KB a second until you've caught up.** That's about 350 lines of
+`reading depth 7199000 6490.2`. A machine whose buffer is full takes nothing more until most of it has
+been read, so the broker can't tell a slow reader from one who has stopped, and ten lines a second is
+too slow. At 10 KB a second, any backlog under 512 KB is read within 55 s, whatever the buffer's size.
+A program that's slower than that should read the lines into a queue of its own. A scientist who falls
+more than 512 KB behind may get `error too-slow` however fast they read.
+
 ## Why a connection was closed
 
-Each time the broker closes a connection with an `error` line, it logs one line on standard error.
-An error that leaves the connection open isn't logged this way, nor is a client who hangs up.
+Each time the broker closes a connection with an `error` line, it logs one line on standard error. It
+also logs one, with the code `lost`, when it gives up on a scientist or their connection is reset.
+An error that leaves the connection open isn't logged this way, nor is a client who hangs up in an
+orderly way. A shutdown logs one line for everyone, which doesn't begin with `closed`.
 
     closed ADDRESS CODE "LINE"
 
     closed 192.168.1.20 bad-line "subscibe depth 1000 4000"
     closed 192.168.1.2 bad-capacity "[hidden]"
     closed 192.168.1.2 idle
+    closed 192.168.1.20 lost
 
-ADDRESS is the client's IP address, or `unknown`, and CODE is what they were sent. LINE is the line
-that was refused, and there's none after `line-too-long`, `replaced`, `full`, `idle` or `too-slow`.
+ADDRESS is the client's IP address, or `unknown`, and CODE is `lost` or what they were sent. LINE is
+the line that was refused, and there's none after `line-too-long`, `replaced`, `full`, `idle`,
+`too-slow` or `lost`.
 
 LINE is quoted whole, without its ending, if it's plain, and is `[hidden]` otherwise. A line is plain
 if all of these hold:
@@ -228,7 +245,9 @@ Nothing is proved about how soon that happens.
 - **The log.** The quote in a `closed` line is printable ASCII, whatever the client sent. A
   connection that's closed with an error is reported to the log once. That isn't proved for `idle`
   and `line-too-long`, which are tested, or for a `full` that's due to the machine's own limit on
-  connections, which has no test. What the line says, and which lines are hidden, are only tested.
+  connections, which has no test. A scientist's connection that breaks is reported once too, unless
+  they're found to have hung up. Finding that, what the line says, and which lines are hidden are only
+  tested.
 
 The proofs say nothing about a call that panics or never ends. Indexes and sums that aren't proved
 safe are checked at run time, as is a lookup of a scientist by their id. A failed check undoes that
@@ -259,3 +278,5 @@ Also only tested:
 - That a scientist whose machine vanishes loses their share within two minutes, and a silent one
   keeps theirs. `stet test` checks that with a model of TCP's timers, which it gives the options that
   the broker set. To try the real timers, run `slow/vanish.py tmp/main` after `stet build`.
+- That a scientist who reads 10 KB a second gets all of a backlog, and one who's cut off is logged. That
+  takes real timers, so run `slow/backlog.py tmp/main`.

@@ -39,7 +39,8 @@ class Client:
         self.socket.setsockopt(socket.SOL_SOCKET, SO_ATTACH_FILTER, program)
 
 
-def check(port, names):
+def check(broker, names):
+    port = int(broker.stdout.readline().split(b":")[-1])
     gateway = Client(port)
     gateway.send(f"gateway {TOKEN} 3000")
     scientists = {name: Client(port) for name in names}
@@ -71,6 +72,11 @@ def check(port, names):
     plan = gateway.wait_for("plan 5000")
     assert plan == "plan 5000 here.busy=1000 here.quiet=1000", plan
 
+    broker.kill()  # Before our own sockets close, which would reset those with unread lines.
+    log = broker.communicate()[1].decode()
+    closings = [line for line in log.splitlines() if line.startswith("closed")]
+    assert closings == ["closed 127.0.0.1 lost" for name in names if name.startswith("gone")], log
+
 
 def main():
     # TCP finds a lost peer in one way while there's data to send, and in another when there's none.
@@ -84,13 +90,10 @@ def main():
             [sys.argv[1], *options], env=settings, stdout=subprocess.PIPE, stderr=subprocess.PIPE
         )
         try:
-            check(int(broker.stdout.readline().split(b":")[-1]), names)
+            check(broker, names)
         finally:
             broker.kill()
-            log = broker.communicate()[1].decode()
-
-    closings = [line for line in log.splitlines() if line.startswith("closed")]
-    assert closings == ["closed 127.0.0.1 lost" for name in names if name.startswith("gone")], log
+            broker.wait()
 
 
 main()

@@ -61,5 +61,6 @@ fn main() {
       background: settling.keep_time,
     )
     if not has_listened { tasks.quit(1) }
+    Log.line("the broker has stopped, so every subscription has ended")
   }
 }

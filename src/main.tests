@@ -107,6 +107,7 @@ test "a shutdown doesn't wait for idle clients" with scenarios {
     send_sigterm()
     expect since.exit_codes() == [0]
     expect checkpoint().at - since.at < 1000
+    expect since.was_logged("every subscription has ended")
   })
 }
 

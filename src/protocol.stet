@@ -11,6 +11,7 @@ pub const max_line_size = 4096
 
 // A final refusal closes the connection. A line that isn't a command is one, since the client may
 // be speaking some other protocol. One that blames a line is about the last that was read whole.
+// `lost` is only logged, since there's no way to send it.
 pub table Refusal        | is_final: Bool | blames_line: Bool {
   unknown_measurement    | false          | true
   bad_interval           | false          | true
@@ -27,6 +28,7 @@ pub table Refusal        | is_final: Bool | blames_line: Bool {
   full                   | true           | false
   idle                   | true           | false
   too_slow               | true           | false
+  lost                   | true           | false
 }
 
 pub fn Refusal.code(self) -> Text { @name.replace("_", "-") }

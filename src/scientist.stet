@@ -62,6 +62,7 @@ fn give_way_to_gateway(edit connection: listener.Connection, id: ScientistId) {
 // By default, TCP takes up to a quarter of an hour to give up on a machine that has vanished. The
 // probes are for a scientist who isn't being sent anything. A reading that's sent while they go
 // unanswered starts the timeout again, so two timeouts and a probe have to fit in two minutes.
+// The timeout also ends a connection whose peer's buffer stays full, which sets README.md's pace.
 const tcp_options: List<(SocketOption, OptionValue)> = [
   (:user_timeout, :time(55s)),
   (:keepalive_idle, :time(30s)),

@@ -27,12 +27,18 @@ pub fn handle_connection(edit connection: listener.Connection, tokens: Tokens) {
   var line = List<u8>()
   serve(edit connection, edit line, tokens) catch Refusal(refusal) {
     closing.log(address, refusal, line)
+    if refusal is :lost { fail listener.EndReason.aborted }
     connection.send(protocol.error_line(refusal))
   }
 }
 
 // Each line is read into `line`, so that the log can quote the one that's refused.
 fn serve(edit connection: listener.Connection, edit line: List<u8>, tokens: Tokens) {
+  // A scientist's connection only breaks without a refusal, and so unlogged, if they had hung up.
+  claim after scientist.serve failed listener.EndReason(:aborted) {
+    fails Refusal(:lost) or has_hung_up returned true
+  }
+
   connection.mark_idle()
 
   // The listener's timeouts start again at each byte, so they don't limit the line as a whole.
@@ -41,7 +47,24 @@ fn serve(edit connection: listener.Connection, edit line: List<u8>, tokens: Toke
   match words {
     ["gateway", token, capacity] =>
       gateway.serve(edit connection, edit line, token, capacity, tokens)
-    else => scientist.serve(edit connection, edit line, words)
+    else => scientist.serve(edit connection, edit line, words) catch listener.EndReason.aborted {
+      if has_hung_up(connection.socket) { fail listener.EndReason.aborted }
+      fail Refusal.lost
+    }
+  }
+}
+
+// A write to a client who has hung up breaks the connection, just as a reset or a timeout does. But
+// what they sent then still has a proper end.
+fn has_hung_up(socket: net.Conn) -> Bool {
+  if Net.peek(socket) is not :broken { return false }
+  loop {
+    var unread = List<u8>()
+    match Net.read_some(socket, edit unread, 64 << 10) {
+      :closed => return true
+      :broken | :ok(0) => return false
+      :ok(_) => {}
+    }
   }
 }
 
