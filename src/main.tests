@@ -606,6 +606,40 @@ test "a stray older reading doesn't take the place of the one that's held" with 
   })
 }
 
+fn seconds(first: Int, last: Int) -> List<Int> { List.filled_by(last - first + 1, i => first + i) }
+
+test "when the clock is set back, the next reading is passed on and thinning goes on from it"
+    with scenarios {
+  restart = each(1, 0)
+  is_link_lost = each(false, true)
+  with_broker(() => {
+    _ = connect_gateway(1200)
+    _ = send("bo", "subscribe depth 1000 1000\n")
+    _ = send("ann", "subscribe depth 60000 60000\n")
+    _ = send("link", readings("depth", seconds(0, 50)))
+    expect receive("ann") == readings("depth", [0])
+    if is_link_lost {
+      close("link")
+      expect receive("ann") == "suspended depth no-link\n"
+      _ = connect_gateway(1200)
+      expect receive("ann") == "active depth 60000\n"
+    }
+
+    _ = send("link", readings("depth", seconds(restart, 130)))
+    expect receive("ann") == readings("depth", [restart, restart + 60, restart + 120])
+  })
+}
+
+test "a repeated time isn't taken for a clock that was set back" with scenarios {
+  with_broker(() => {
+    _ = connect_gateway(1200)
+    _ = send("bo", "subscribe depth 1000 1000\n")
+    _ = send("ann", "subscribe depth 60000 60000\n")
+    _ = send("link", readings("depth", [0, 0, 1, 1]))
+    expect (receive("ann"), receive("bo")) == (readings("depth", [0]), readings("depth", [0, 1]))
+  })
+}
+
 test "a scientist who unsubscribes and comes back gets the very next reading" with scenarios {
   with_broker(() => {
     _ = connect_gateway(2000)
