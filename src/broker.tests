@@ -87,11 +87,13 @@ type Change =
   | leave(Seat)
   | capacity(Budget)
   | lose_gateway
+  | set_clock_back(Milliseconds)  // The next reading is stamped this much earlier than the last.
 
 // Each change, and how long the dive goes on after it.
 type Changes = List<(Change, Milliseconds)> where it.size <= 24
 
-// What one scientist has asked for, and can tell from the lines that they're sent.
+// What one scientist has asked for, and can tell from the lines that they're sent. Their times are
+// the true ones, which each reading has as its value.
 data Observer {
   id: ScientistId,
   slowest: Int? = none,
@@ -108,6 +110,9 @@ type Dive {
   observers: List<Observer> = [],
   now: Size = 0,
   timer: Timer = Timer(),
+  last_reading: Int = 0,
+  clock_offset: Int = 10_000,
+  setback: Milliseconds? = none,
 }
 
 fn Dive.apply(edit self, change: Change) {
@@ -146,6 +151,7 @@ fn Dive.apply(edit self, change: Change) {
       none => @gateway = @broker.connect_gateway(edit tx, budget)
     }
     :lose_gateway => if @gateway.take() is some(id) { @broker.disconnect_gateway(edit tx, id) }
+    :set_clock_back(ms) => @setback = ms
   }
 
   @observe()
@@ -156,10 +162,24 @@ fn Dive.tick(edit self) {
   if @timer.tick(@broker.schedule.plan.interval(depth)) {
     var tx = Tx.for_test()
     gateway = @gateway else panic("there's a plan without a gateway")
-    @broker.fan_out(edit tx, gateway, Reading { measurement: depth, taken: @now, value: "v{@now}" })
+    if @setback.take() is some(ms) { @set_clock_back(ms) }
+    reading = Reading { measurement: depth, taken: @now + @clock_offset, value: "{@now}" }
+    @broker.fan_out(edit tx, gateway, reading)
+    @last_reading = @now
   }
 
   @observe()
+}
+
+fn Dive.set_clock_back(edit self, ms: Milliseconds) {
+  @clock_offset -= @now - @last_reading + ms
+
+  // For someone who missed the last reading, the clock needn't seem to have gone back at all.
+  for edit observer in @observers {
+    if observer.active_since is some(since) and since >= @last_reading {
+      observer.deadline = observer.slowest.map(slowest => @now + slowest)
+    }
+  }
 }
 
 fn Dive.observe(edit self) {
@@ -181,10 +201,10 @@ fn Observer.hear(edit self, line: Str, now: Int) {
       @active_since = none
       @deadline = none
     }
-    ["reading", "depth", time, value] => {
-      taken = time.to_int() else panic("no timestamp")
+    ["reading", "depth", _, value] => {
+      taken = value.to_int() else panic("no true time")
       since = @active_since else panic("a reading for someone who isn't active")
-      expect taken > max(since, @last_taken) and value == "v{taken}"
+      expect taken > max(since, @last_taken)
       @last_taken = taken
       @deadline = @slowest.map(slowest => max(taken, @stricter_since) + slowest)
     }
@@ -209,7 +229,7 @@ fn check_waits(changes: Changes) {
   }
 }
 
-test "however the plan changes, nobody who's active waits past their slowest interval" (
+test "however the plan or the clock changes, nobody who's active waits past their slowest interval" (
   changes: Changes,
 ) {
   check_waits(changes)

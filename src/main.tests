@@ -1500,7 +1500,7 @@ type Capacity = Int where 900 <= it <= 2500
 type ReadingCount = Int where 1 <= it <= 8
 
 // When a run of readings starts, compared with the last reading of that measurement.
-type Timing = on_time | early | late | after_losses | repeated | clock_set_back
+type Timing = on_time | early | late | after_losses | repeated | stray | clock_set_back
 
 type Step =
   | subscribe(Scientist, Name, Tenths, Tenths, planner.Importance)
@@ -1533,6 +1533,7 @@ type Ship {
   is_plan_due: Bool = false,
   last_taken: Map<Name, Int> = Map(),
   last_passed: Map<(Scientist, Name), Int> = Map(),
+  last_offered: Map<(Scientist, Name), Int> = Map(),  // Whether it was passed on or held back.
   held: Map<(Scientist, Name), (Int, Text)> = Map(),
 
   // What each connection should be sent during this step, and what it has been.
@@ -1654,6 +1655,7 @@ fn Ship.send_readings(edit self, name: Name, timing: Timing, count: Int) {
     :late => planned * 4 / 3
     :after_losses => planned * 3
     :repeated => 0
+    :stray => -planned
     :clock_set_back => -20_000
   }
 
@@ -1664,9 +1666,10 @@ fn Ship.send_readings(edit self, name: Name, timing: Timing, count: Int) {
     lines.add("{line}\n")
     @last_taken[name] = taken
     for wish in @wishes.filter(wish => wish.name == name and wish.status.starts_with("active")) {
-      edit held = @held.get_or_insert((wish.who, name), (taken, line))
-      if taken >= held.0 { held = (taken, line) }
-      if @last_passed.get((wish.who, name)) is some(last) and last <= taken {
+      is_set_back = @last_offered.get((wish.who, name)) is some(before) and taken < before
+      @last_offered[(wish.who, name)] = taken
+      @held[(wish.who, name)] = (taken, line)
+      if @last_passed.get((wish.who, name)) is some(last) and not is_set_back {
         is_early = 2 * (last + delivery(wish.request, planned) - taken) > planned
         if is_early and taken + planned <= last + wish.request.slowest { continue }
       }
@@ -1681,6 +1684,7 @@ fn Ship.send_readings(edit self, name: Name, timing: Timing, count: Int) {
 fn Ship.withdraw(edit self, who: Scientist, name: Name) {
   @wishes.retain(wish => (wish.who, wish.name) != (who, name))
   @last_passed.swap_remove((who, name))
+  @last_offered.swap_remove((who, name))
   @held.swap_remove((who, name))
 }
 
