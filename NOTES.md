@@ -68,7 +68,10 @@ None.
 - A reading that isn't in the plan is dropped without an error. A new or resumed subscription isn't
   sent readings that arrived before it.
 - Thinning goes by timestamps. A reading may be up to half a planned interval early. A repeat of the
-  last one that a scientist got is dropped, and one that's older than it is passed on.
+  last one that a scientist got is dropped, unless a later one has been held back since.
+- A reading that's earlier than the last one that was sent or held back for a scientist is passed on,
+  even after a suspension, and one that was being held is dropped. If the clock is set back but no
+  such reading comes for them, their wait can be longer by as much as the clock moved.
 - The link's own losses and delays can leave a gap longer than the slowest interval, with no notice.
 - Readings that come faster than the plan says, as they do until a slower plan reaches the
   submersible, may reach a scientist more often than they were told.

@@ -192,7 +192,9 @@ it drops lines, and later says how many.
    rounding leaves goes to the oldest first, so a cheap request may end up much faster than its equal.
 4. Each scientist gets every nth reading, for the largest n that isn't slower than they desire, or
    every reading if the plan is slower than that. If the plan then slows so that their next reading
-   would come too late, they're sent the latest one that was skipped.
+   would come too late, they're sent the latest one that was skipped. A reading that's earlier than the
+   last one that was sent or skipped is passed on, as the clock may have been set back, and thinning
+   goes on from its time.
 
 ## What's proved, and what's only tested
 
@@ -231,8 +233,9 @@ Nothing is proved about how soon that happens.
   thinning aims for, which is no slower than that. Each change makes a notice for each new or changed
   status, and for no other.
 - **Readings.** A reading that the broker accepts is addressed to each scientist who's `active` for
-  it, unless thinning holds it back, and to nobody else. It's only held back if the plan's next one is
-  due within their slowest interval. Punctual readings are passed on at exactly the interval that they
+  it, unless thinning holds it back, and to nobody else. It's only held back if it's no earlier than
+  the last that was sent or held back for them, and the plan's next one is due within their slowest
+  interval. Punctual readings are passed on at exactly the interval that they
   were told. A held reading is only released to the scientist it was held for, while they're `active`.
   Accepting every valid reading, remembering the last and the held ones, and releasing one in time
   are only tested.
@@ -262,7 +265,8 @@ Also only tested:
 - That if the submersible follows each plan by the timer rule and the link loses nothing, nobody who's
   active waits longer than their slowest interval for a reading, however the plan changes. The wait
   counts from their last reading, or from when they became active or asked for a shorter slowest
-  interval, if that's later.
+  interval, if that's later. That holds too when its clock is set back to before its last reading.
+  But for someone who was suspended then, the wait may count from the first reading after they resume.
 - Reading the catalog and the commands, and the limits on scientists and subscriptions.
 - That the broker only starts if all of its tokens meet the rule, and that each of them then signs in.
 - That replies and the log are the same however near a wrong guess is to a token, that timing

@@ -9,7 +9,7 @@ import ./plan { BitsPerSecond, Plan }
 import ./planner { Request }
 import ./protocol { Reading, Refusal }
 import ./schedule { Notice, Schedule, ScientistId, Subscription }
-import ./thinning { Timestamp }
+import ./thinning { History, Timestamp }
 
 const max_scientists = 200
 const max_subscriptions_each = 100
@@ -29,13 +29,13 @@ data Gateway { id: GatewayId, is_plan_due: Bool = true }
 
 data Scientist { outbox: Outbox = Outbox(), feeds: Map<MeasurementId, Feed> = Map() }
 
-// One scientist's readings of one measurement: when the last that they got was taken, and the
-// latest that thinning has held back since.
-data Feed { last: Timestamp, held: ReadingLine? = none }
+// One scientist's readings of one measurement, and the latest of them if thinning is holding it
+// back. A suspension drops that reading, but not its time.
+data Feed { history: History, held: ReadingLine? = none }
 data ReadingLine { taken: Timestamp, text: Frozen<Text> }
 
 fn Feed.holding(self, line: ReadingLine) -> Feed {
-  if @held is some(held) and held.taken > line.taken { self } else { Feed { ..self, held: line } }
+  Feed { history: History { ..@history, latest: line.taken }, held: line }
 }
 
 fn Scientist.visit_tables(edit self, edit visitor: Visitor) { @outbox.visit_tables(edit visitor) }
@@ -216,7 +216,7 @@ pub fn Broker.fan_out(edit self, edit tx: Tx, id: GatewayId, reading: Reading) {
     }
 
     if @scientists.at(scientist).feeds.get(reading.measurement) is some(feed)
-        and not thinning.is_due(request, planned, feed.last, reading.taken) {
+        and not thinning.is_due(request, planned, feed.history, reading.taken) {
       @set_feed(scientist, reading.measurement, feed.holding(line))
     } else {
       @pass_on(edit tx, scientist, reading.measurement, line)
@@ -228,10 +228,10 @@ pub fn Broker.fan_out(edit self, edit tx: Tx, id: GatewayId, reading: Reading) {
 spec fn Broker.is_owed(self, subscription: Subscription, reading: Reading) -> Bool {
   Subscription { scientist, request, .. } = subscription
   planned = @schedule.plan.slots[request.measurement].interval else return false
-  last = @feed(scientist, reading.measurement)?.last
+  history = @feed(scientist, reading.measurement)?.history
   request.measurement == reading.measurement
     and planned <= request.slowest
-    and thinning.is_due(request, planned, last, reading.taken)
+    and thinning.is_due(request, planned, history, reading.taken)
 }
 
 // A reading is held back on the promise that the next will come in time. If a slower plan breaks
@@ -262,7 +262,8 @@ fn Broker.release_held_readings(edit self, edit tx: Tx, earlier: Plan) {
     if not (promised < planned <= request.slowest) { continue }
 
     feed = @scientists.at(scientist).feeds.get(request.measurement) else continue
-    if feed.held is some(line) and not thinning.can_wait(request, planned, feed.last, line.taken) {
+    if feed.held is some(line)
+        and not thinning.can_wait(request, planned, feed.history.sent, line.taken) {
       @pass_on(edit tx, scientist, request.measurement, line)
     }
   }
@@ -279,7 +280,7 @@ fn Broker.pass_on(
   measurement: MeasurementId,
   line: ReadingLine,
 ) {
-  @set_feed(id, measurement, Feed { last: line.taken })
+  @set_feed(id, measurement, Feed { history: History { sent: line.taken, latest: line.taken } })
   @tell(edit tx, id, line.text)
 }
 

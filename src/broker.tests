@@ -99,6 +99,7 @@ data Observer {
   slowest: Int? = none,
   active_since: Int? = none,
   stricter_since: Int = 0,
+  missed_setback: Bool = false,
   last_taken: Int = -1,
   deadline: Int? = none,  // For their next reading.
 }
@@ -163,6 +164,7 @@ fn Dive.tick(edit self) {
     var tx = Tx.for_test()
     gateway = @gateway else panic("there's a plan without a gateway")
     if @setback.take() is some(ms) { @set_clock_back(ms) }
+    for edit observer in @observers { observer.excuse_missed_setback(@now) }
     reading = Reading { measurement: depth, taken: @now + @clock_offset, value: "{@now}" }
     @broker.fan_out(edit tx, gateway, reading)
     @last_reading = @now
@@ -174,11 +176,18 @@ fn Dive.tick(edit self) {
 fn Dive.set_clock_back(edit self, ms: Milliseconds) {
   @clock_offset -= @now - @last_reading + ms
 
-  // For someone who missed the last reading, the clock needn't seem to have gone back at all.
   for edit observer in @observers {
-    if observer.active_since is some(since) and since >= @last_reading {
-      observer.deadline = observer.slowest.map(slowest => @now + slowest)
-    }
+    was_active = observer.active_since is some(since) and since < @last_reading
+    if not was_active { observer.missed_setback = true }
+  }
+}
+
+// If someone was suspended around a setback, the next reading's time needn't look early to them. So
+// their wait may count from that reading.
+fn Observer.excuse_missed_setback(edit self, now: Int) {
+  if @missed_setback and @active_since is not none {
+    @missed_setback = false
+    @deadline = @slowest.map(slowest => now + slowest)
   }
 }
 
@@ -237,4 +246,13 @@ test "however the plan or the clock changes, nobody who's active waits past thei
 
 test "a stricter request counts from when it's made, even if an older reading is then released" {
   check_waits([(:subscribe(0, 1, 1), 2), (:subscribe(2, 1, 4), 1), (:subscribe(2, 5, 5), 30)])
+}
+
+test "someone who's suspended while the clock is set back gets a reading soon after they resume" {
+  check_waits([
+    (:set_clock_back(4), 1),
+    (:subscribe(0, 1, 1), 1),
+    (:subscribe(1, 1, 4), 2),
+    (:subscribe(0, 1, 4), 30),
+  ])
 }

@@ -595,14 +595,15 @@ test "when the plan slows, a reading that was held back goes out if the next wou
   })
 }
 
-test "a stray older reading doesn't take the place of the one that's held" with scenarios {
+test "a reading that's earlier than the one that's held is passed on, and the held one never is"
+    with scenarios {
   stray = each(0, 1)
   with_broker(() => {
     _ = connect_gateway(2000)
     _ = send("ann", "subscribe depth 5000 5000\n")
     _ = send("bo", "subscribe depth 1000 1000\n")
     _ = send("link", readings("depth", [0, 4, stray]) + "capacity 1020\n")
-    expect receive("ann") == readings("depth", [0, 4])
+    expect receive("ann") == readings("depth", [0, stray])
   })
 }
 

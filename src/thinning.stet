@@ -14,27 +14,34 @@ pub fn delivery_interval(request: Request, planned: Interval) -> Interval {
   max(request.desired / planned, 1) * planned
 }
 
-// Whether to pass on a reading, given when the last one that was passed on was taken.
-pub fn is_due(request: Request, planned: Interval, last: Timestamp?, taken: Timestamp) -> Bool {
+// When a scientist's last reading was taken, and the last that was either sent or held back for
+// them.
+pub data History { sent: Timestamp, latest: Timestamp } where sent <= latest
+
+// Whether to pass on a reading.
+pub fn is_due(request: Request, planned: Interval, history: History?, taken: Timestamp) -> Bool {
   require planned <= request.slowest
 
-  // A reading is only held back if the next will come in time for the slowest acceptable interval.
-  claim result or (last is some(at) and at <= taken and taken + planned - at <= request.slowest)
+  // A reading is only held back if the clock hasn't gone back, and the next will come in time for
+  // the slowest acceptable interval.
+  claim result
+    or (history is some(past)
+      and past.latest <= taken
+      and taken + planned - past.sent <= request.slowest)
 
   // Readings that are on time are passed on at exactly the delivery interval.
-  claim if last is some(at) and at <= taken and (taken - at) % planned == 0 {
-    result == (taken - at >= delivery_interval(request, planned))
+  claim if history is some(past) and past.latest <= taken and (taken - past.sent) % planned == 0 {
+    result == (taken - past.sent >= delivery_interval(request, planned))
   }
 
-  previous = last else return true
-  elapsed = taken - previous
+  History { sent, latest } = history else return true
 
-  // The clock was set back, or the last timestamp was wrong. Waiting for it could take forever.
-  if elapsed < 0 { return true }
+  // The clock was set back, or a timestamp was wrong, so we can't tell how long they've waited.
+  if taken < latest { return true }
 
   // Half a planned interval of slack keeps a reading that's slightly early from being skipped.
-  elapsed >= delivery_interval(request, planned) - planned / 2
-    or not can_wait(request, planned, previous, taken)
+  taken - sent >= delivery_interval(request, planned) - planned / 2
+    or not can_wait(request, planned, sent, taken)
 }
 
 // Whether the planned reading after the one at `taken` will come soon enough after `last`.

@@ -4,9 +4,10 @@ fn request(desired: Interval, slowest: Interval) -> Request {
 
 // Which of these readings are passed on, when the plan has one every second.
 fn passed(wish: Request, readings: [Timestamp]) -> List<Timestamp> {
-  var kept = List<Timestamp>()
+  var kept = List<Timestamp>(), history: History? = none
   for taken in readings {
-    if is_due(wish, 1000, kept.last(), taken) { kept.push(taken) }
+    if is_due(wish, 1000, history, taken) { kept.push(taken) }
+    history = kept.last().map(sent => History { sent, latest: taken })
   }
 
   kept
