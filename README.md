@@ -121,8 +121,8 @@ its planned interval, and a reading is due when it has earned a whole one. It st
 carries any fraction over, and earns nothing while it's out of the plan. So a new plan doesn't restart
 a timer: after 10 s at `image=40000` and 10 s at `image=160000`, it has earned 5/16 of a reading. Then
 however the capacity changes, it sends no more in any period than science had room for, plus one
-reading of each measurement. That takes each plan to reach it at once. Until a slower plan does, it
-sends at the old one's rate.
+reading of each measurement. That supposes that each plan reaches it at once. Until a slower plan
+does, it sends at the old one's rate.
 
 The link has to interleave readings, so that small ones go up while a large one is still on its way.
 The broker only fits the plan's average rate to the capacity. On a link that sends one reading at a
@@ -235,10 +235,10 @@ Nothing is proved about how soon that happens.
 - **Readings.** A reading that the broker accepts is addressed to each scientist who's `active` for
   it, unless thinning holds it back, and to nobody else. It's only held back if it's no earlier than
   the last that was sent or held back for them, and the plan's next one is due within their slowest
-  interval. Punctual readings are passed on at exactly the interval that they
-  were told. A held reading is only released to the scientist it was held for, while they're `active`.
-  Accepting every valid reading, remembering the last and the held ones, and releasing one in time
-  are only tested.
+  interval. Punctual readings are passed on at exactly the interval that they were told. A held reading
+  is only released to the scientist it was held for, while they're `active`. Accepting every valid
+  reading, remembering the last and the held ones and their times, and releasing one in time are only
+  tested.
 - **The gateway.** A connection only becomes the gateway after the token check has passed, and only
   the code for a gateway's connection states the capacity or supplies readings. A capacity, a
   reading or a disconnection under any id but the current gateway's changes nothing. The token check

@@ -58,9 +58,9 @@ pub proof fn never_outruns_the_link(
   claim (bits_due(before + period, sizes, whole) - bits_due(before, sizes, whole)) * 1000
     <= period.sum(schedule => room(schedule)) + sizes.sum() * 1000
 
+  // What falls due was either earned in the period, or carried into it.
   earnings_fit(before, period, sizes, whole)
   less_than_a_reading_is_carried(before, sizes, whole)
-  less_than_a_reading_is_carried(before + period, sizes, whole)
 }
 
 proof fn less_than_a_reading_is_carried(dive: [Schedule], sizes: [Int], whole: Int) {
