@@ -183,18 +183,24 @@ it drops lines, and later says how many.
 
 ## How the plan is made
 
-1. The budget is the working capacity less the crew's reserve. A measurement costs its bits divided by
-   its interval, however many people want it.
+1. The budget is the working capacity less the crew's reserve, or nothing if the reserve is larger. A
+   measurement costs its bits divided by its interval, however many people want it. That cost is
+   rounded up to a millionth of a bit per second, so a plan that would fit to the last fraction may be
+   a little slower, or leave a request out.
 2. Requests are admitted at their slowest intervals, the most important first and then the oldest.
-   One that doesn't fit is suspended.
+   One that doesn't fit is suspended, and gets no readings even if others get that measurement more
+   slowly. Each scientist is trusted to say how important each of their requests is.
 3. What's left brings `high` requests toward their desired intervals, then `normal`, then `low`. If a
    level doesn't fit, its requests are slowed by the least common factor that does. The room that
    rounding leaves goes to the oldest first, so a cheap request may end up much faster than its equal.
+   Room that's too little to speed a request up by a whole millisecond goes to less important ones.
 4. Each scientist gets every nth reading, for the largest n that isn't slower than they desire, or
-   every reading if the plan is slower than that. If the plan then slows so that their next reading
-   would come too late, they're sent the latest one that was skipped. A reading that's earlier than the
-   last one that was sent or skipped is passed on, as the clock may have been set back, and thinning
-   goes on from its time.
+   every reading if the plan is slower than that. The others are held back. If the plan then slows so
+   that their next reading would come too late, they're sent the latest one that was held back.
+5. A reading that's earlier than the last one that was sent or held back is passed on, even after a
+   suspension, since the clock may have been set back. Any that's being held is dropped, and thinning
+   goes on from the earlier time. If the clock is set back and no such reading comes for a scientist,
+   their wait can be longer by as much as the clock moved.
 
 ## What's proved, and what's only tested
 
