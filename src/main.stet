@@ -42,7 +42,7 @@ data Options is cli.Cli {
 }
 
 // The exit code is 2 for a bad setting or catalog, and 1 for any other failure.
-fn main() {
+pub fn main() {
   options = cli.read<Options>("thin-link")
   tokens = gateway_tokens.from_env()
   measurements = catalog.parse(io.read_text(options.catalog.path())) catch e {

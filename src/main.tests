@@ -1,66 +1,25 @@
 // These tests run the real main on a simulated network and clock.
 import fake_net
 import json
-import net
 import random
 import sockets { OptionValue, SocketOption }
 import tasks
-import server/scenarios {
-  Checkpoint, HostProcess, checkpoint, close, move_clock, send_sigterm, start_command, wait,
-  write_bytes,
-}
+import server/scenarios { HostProcess, checkpoint, close, move_clock, wait, write_bytes }
 import ./planner
+import ./scenes/helpers {
+  catalog_text, closings, connect_gateway, connect_raw, is_affordable, large_readings, last_line,
+  readings, receive, send, send_last, token, with_broker,
+}
 import ./submersible { Timer }
 
-const token = "0123456789abcdef0123456789abcdef"
-const catalog_text = "depth 100\ntemp 100\nsonar 1000\n"
-
-// The crew has 1000 bit/s. Depth or temp takes 100 at one reading a second.
-fn with_broker(scene: fn()) { with_custom_broker(token, catalog_text, scene) }
-
-fn with_custom_broker(gateway_token: Str, measurements: Str, options: Str = "", scene: fn()) {
-  scenarios.run(
-    main,
-    settings: [
-      "--listen",
-      "127.0.0.1:8090",
-      "--catalog",
-      "catalog.txt",
-      "--crew-reserve",
-      "1000",
-      "GATEWAY_TOKENS=ship:{gateway_token}",
-    ] + options.words().list(),
-    files: [("catalog.txt", measurements)],
-    scene,
-  )
-}
-
-// Sends text on the named connection, which stays open, and returns what arrives within a second.
-fn send(connection: Str, text: Str) -> Text {
-  write_bytes(connection, text, 1s).bytes().utf8_lossy()
-}
-
-fn receive(connection: Str) -> Text { send(connection, "") }
-
-fn connect_gateway(capacity: Int, connection: Str = "link") -> Text {
-  send(connection, "gateway {token} {capacity}\n")
-}
-
-// Sends text, and expects the broker to close the connection after its reply.
-fn send_last(connection: Str, text: Str) -> Text {
-  reply = write_bytes(connection, text, 1s)
-  expect reply.is_closed()
-  reply.bytes().utf8_lossy()
-}
-
 test "a scientist can list the measurements" with scenarios {
-  with_broker(() => {
+  with_broker(_ => {
     expect send("ann", "list\n") == "measurements depth=100 temp=100 sonar=1000\n"
   })
 }
 
 test "a line that isn't a command, or is too long, closes the connection" with scenarios {
-  with_broker(() => {
+  with_broker(_ => {
     expect send_last("ann", "hello\nlist\n") == "error bad-line\n"
     expect send_last("bo", "x".repeat(5000)) == "error line-too-long\n"
   })
@@ -68,7 +27,7 @@ test "a line that isn't a command, or is too long, closes the connection" with s
 
 test "a client's line can have 4096 bytes before its ending, and no more" with scenarios {
   ending = each("\n", "\r\n")
-  with_broker(() => {
+  with_broker(_ => {
     _ = connect_gateway(2000)
     _ = send("ann", "subscribe depth 1000 1000".pad_end(4096) + ending)
     reading = "reading depth 0 ".pad_end(4096, 'f')
@@ -86,7 +45,7 @@ test "a client's line can have 4096 bytes before its ending, and no more" with s
 test "the longest lines that the broker sends arrive whole, at the sizes in README.md"
     with scenarios {
   names = List.filled_by(1000, i => "m{i.zero_pad(31)}")
-  with_custom_broker(token, names.map(name => "{name} 16000\n").join(""), () => {
+  with_broker(measurements: names.map(name => "{name} 16000\n").join(""), _ => {
     for i, share in names.chunks(100) {
       _ = send("s{i}", share.map(name => "subscribe {name} 86400000 86400000\n").join(""))
     }
@@ -100,55 +59,40 @@ test "the longest lines that the broker sends arrive whole, at the sizes in READ
 }
 
 test "a shutdown doesn't wait for idle clients" with scenarios {
-  with_broker(() => {
+  with_broker(broker => {
     _ = connect_gateway(2000)
     _ = send("ann", "subscribe depth 1000 1000\n")
     since = checkpoint()
-    send_sigterm()
-    expect since.exit_codes() == [0]
+    broker.signal(:term)
+    expect broker.wait_for_exit(1s) == 0
     expect checkpoint().at - since.at < 1000
     expect since.was_logged("every subscription has ended")
   })
 }
 
 test "each capacity that the gateway states is answered with a plan" with scenarios {
-  with_broker(() => {
+  with_broker(_ => {
     expect connect_gateway(2000) == "plan 2000\n"
     expect send("link", "capacity 0\ncapacity 0\r\n") == "plan 0\nplan 0\n"
   })
 }
 
 test "nobody becomes the gateway without its token, which isn't logged" with scenarios {
-  with_broker(() => {
+  with_broker(_ => {
     since = checkpoint()
     _ = connect_gateway(2000)
     expect send_last("eve", "gateway guess 9000\ncapacity 9000\n") == "error bad-token\n"
     expect send_last("mal", "capacity 9000\n") == "error bad-line\n"
     expect send("link", "capacity 2000\n") == "plan 2000\n"
-    expect since.places_reached(token) == []
+    expect since.places_reached(token) == [] and since.places_reached("ship") == [:log]
   })
 }
 
-// Starts the broker with this as GATEWAY_TOKENS, and runs the scene whether or not it's refused.
-fn with_tokens(setting: Str, scene: fn(HostProcess)) {
-  scenarios.run(
-    main,
-    autostart: false,
-    settings: ["GATEWAY_TOKENS={setting}"],
-    files: [("catalog.txt", catalog_text)],
-    () => {
-      process = start_command("--listen 127.0.0.1:8090 --catalog catalog.txt --crew-reserve 1000")
-      wait(1s)
-      scene(process)
-    },
-  )
-}
-
-fn expect_refused(process: HostProcess) {
-  expect process.exit_code() == 2
-  expect process.stdout() == ""
+fn expect_refused(broker: HostProcess) {
+  expect broker.exit_code() == 2
+  expect broker.stdout() == ""
   for words in ["GATEWAY_TOKENS", "16 to 4,077 bytes", "printable ASCII", "no spaces"] {
-    expect process.stderr().contains(words)
+    expect broker.stderr().contains(words)
   }
 }
 
@@ -172,10 +116,10 @@ test "a token that can't sign in or can be guessed stops the broker, which shows
     "0123456789abcdef",
     "",
   )
-  with_tokens(setting, process => {
-    expect_refused(process)
+  with_broker(tokens: setting, broker => {
+    expect_refused(broker)
     for part in ["ship", "spare", "horse", "6500", "0123456789", "aaaa"] {
-      expect not process.stderr().contains(part)
+      expect not broker.stderr().contains(part)
     }
   })
 }
@@ -190,7 +134,7 @@ test "the shortest and the longest tokens sign in, as does each of several" with
     (` { "0123456789\u0061bcdef" : "ship" } `, "0123456789abcdef", 1200),
     ("しんかい 6500:01234567:9abcdef", "01234567:9abcdef", 1200),
   )
-  with_tokens(setting, _ => {
+  with_broker(tokens: setting, _ => {
     expect send("link", "gateway {secret} {capacity}\n") == "plan {capacity}\n"
     expect send_last("eve", "gateway 6500 1200\n") == "error bad-token\n"
   })
@@ -208,17 +152,17 @@ fn check_tokens(secrets: [Text], prefers_json: Bool, capacity: Int) {
 
   is_allowed = not secrets.is_empty()
     and secrets.all(it => 16 <= it.size <= 4077 and it.bytes.all(byte => 32 < byte < 127))
-  with_tokens(setting, process => {
+  with_broker(tokens: setting, broker => {
     if is_allowed {
       for i, secret in secrets {
         expect send("link {i}", "gateway {secret} {capacity}\r\n") == "plan {capacity}\n"
       }
     } else {
-      expect_refused(process)
-      expect not process.stderr().contains("yokosuka")
+      expect_refused(broker)
+      expect not broker.stderr().contains("yokosuka")
     }
 
-    expect not (process.stdout() + process.stderr()).contains("zzzz")
+    expect not (broker.stdout() + broker.stderr()).contains("zzzz")
   })
 }
 
@@ -256,9 +200,9 @@ test "if the broker starts, every token that it was given signs in, and none is 
 }
 
 test "a token that was also given as a name isn't logged" with scenarios {
-  with_tokens("{token}:{token}", process => {
+  with_broker(tokens: "{token}:{token}", broker => {
     expect connect_gateway(2000) == "plan 2000\n"
-    expect not process.stderr().contains(token)
+    expect not broker.stderr().contains(token)
   })
 }
 
@@ -270,9 +214,9 @@ test "a sign-in is logged with its name, unless any token is in that name" with 
     "{name}:{token},spare:{spare}",
     json.object().put(token, name).put(spare, "spare").finish(),
   )
-  with_tokens(setting, process => {
+  with_broker(tokens: setting, broker => {
     expect connect_gateway(2000) == "plan 2000\n"
-    printed = process.stdout() + process.stderr()
+    printed = broker.stdout() + broker.stderr()
     expect not printed.contains(token) and not printed.contains(spare)
     expect printed.contains("signed in")
     if name.contains("yokosuka") { expect printed.contains("gateway {name} signed in") }
@@ -282,9 +226,8 @@ test "a sign-in is logged with its name, unless any token is in that name" with 
 // Sends a line on a new connection from this address, and returns the start of the reply.
 fn send_from(address: Str, text: Str) -> Text {
   fake_net.at(address)
-  socket = net.connect("127.0.0.1", 8090) catch e { panic("can't connect: {e}") }
+  socket = connect_raw(text)
   var reply = List<u8>()
-  _ = Net.write(socket, text)
   _ = Net.read(socket, edit reply, 1000)
   reply.utf8_lossy()
 }
@@ -292,7 +235,7 @@ fn send_from(address: Str, text: Str) -> Text {
 test "anyone who keeps guessing is told to try later, which doesn't lock the gateway out"
     with scenarios {
   address = each("8.8.8.8", "10.0.0.7", "172.16.0.7", "169.254.0.7", "127.0.0.1", "fd00::7", "::1")
-  with_broker(() => {
+  with_broker(_ => {
     _ = send("ann", "subscribe depth 1000 1000\n")
     for _ in 0..30 {
       expect send_from(address, "gateway guess 9000\n") == "error bad-token\n"
@@ -311,7 +254,7 @@ test "anyone who keeps guessing is told to try later, which doesn't lock the gat
 }
 
 test "someone on board who has used up their guesses doesn't use up anyone else's" with scenarios {
-  with_broker(() => {
+  with_broker(_ => {
     for guess in 6470..6500 { _ = send_from("192.168.1.20", "gateway {guess} 9000\n") }
     expect send_from("192.168.1.20", "gateway 6500 9000\n") == "error try-later\n"
     expect send_from("192.168.1.2", "gateway 6500 2000\n") == "error bad-token\n"
@@ -322,7 +265,7 @@ test "someone on board who has used up their guesses doesn't use up anyone else'
 test "what others are sent is the same whatever the token is, and however near their guess"
     with scenarios {
   secret = each(token, "the-token-of-another-ship")
-  with_custom_broker(secret, catalog_text, () => {
+  with_broker(tokens: "ship:{secret}", _ => {
     since = checkpoint()
     _ = send("link", "gateway {secret} 2000\n")
     expect send("ann", "subscribe depth 1000 1000\n") == "ok\nactive depth 1000\n"
@@ -341,14 +284,14 @@ test "what others are sent is the same whatever the token is, and however near t
 test "a capacity that can't be read ends the link, since the last one may be too high"
     with scenarios {
   capacity = each("-1", "1.5", "1000000001", "99999999999999999999999")
-  with_broker(() => {
+  with_broker(_ => {
     _ = connect_gateway(2000)
     expect send_last("link", "capacity {capacity}\n") == "error bad-capacity\n"
   })
 }
 
 test "a new gateway replaces the old one" with scenarios {
-  with_broker(() => {
+  with_broker(_ => {
     _ = connect_gateway(2000)
     expect connect_gateway(3000, "spare") == "plan 3000\n"
     expect send_last("link", "") == "error replaced\n"
@@ -360,7 +303,7 @@ test "a replaced gateway's capacity and readings are ignored, even if it had beg
     with scenarios {
   line = each("capacity 0\n", "reading depth 0 stale\n")
   begun = each(0, line.size - 1)
-  with_broker(() => {
+  with_broker(_ => {
     _ = connect_gateway(2000)
     _ = send("ann", "subscribe depth 1000 1000\n")
     _ = send("link", line[..begun])
@@ -373,7 +316,7 @@ test "a replaced gateway's capacity and readings are ignored, even if it had beg
 
 test "when a takeover races with the old gateway's lines, none of them counts after it"
     with scenarios {
-  with_broker(() => {
+  with_broker(_ => {
     _ = connect_gateway(2000)
     _ = send("ann", "subscribe depth 1000 2000\n")
     (_, plans) = simulate(
@@ -393,7 +336,7 @@ test "when a takeover races with the old gateway's lines, none of them counts af
 }
 
 test "a gateway that's silent for a minute is dropped" with scenarios {
-  with_broker(() => {
+  with_broker(_ => {
     _ = connect_gateway(2000)
     wait(55s)
     expect send("link", "capacity 2000\n") == "plan 2000\n"
@@ -403,7 +346,7 @@ test "a gateway that's silent for a minute is dropped" with scenarios {
 }
 
 test "the plans that a silent gateway is sent don't keep it connected" with scenarios {
-  with_broker(() => {
+  with_broker(_ => {
     _ = connect_gateway(2000)
     for interval in [1000, 2000, 3000] {
       expect send("ann", "subscribe depth {interval} 9000\n") == "ok\nactive depth {interval}\n"
@@ -416,7 +359,7 @@ test "the plans that a silent gateway is sent don't keep it connected" with scen
 
 test "a connection has a minute for its first line, even if it trickles in" with scenarios {
   piece = each("", "l")
-  with_broker(() => {
+  with_broker(_ => {
     for _ in 0..5 {
       expect (send("ann", piece), send("bo", " ")) == ("", "")
       wait(9s)
@@ -432,7 +375,7 @@ test "a connection has a minute for its first line, even if it trickles in" with
 
 test "after their first line a scientist may stay silent, even partway through a line"
     with scenarios {
-  with_broker(() => {
+  with_broker(_ => {
     _ = send("ann", "list\nsubscribe dep")
     wait(5m)
     expect send("ann", "th 1000 1000\n") == "ok\nsuspended depth no-link\n"
@@ -440,7 +383,7 @@ test "after their first line a scientist may stay silent, even partway through a
 }
 
 test "overlapping subscriptions are merged, and end with their connections" with scenarios {
-  with_broker(() => {
+  with_broker(_ => {
     _ = connect_gateway(1100)
     expect send("ann", "subscribe depth 3000 9000\n") == "ok\nactive depth 3000\n"
     expect receive("link") == "plan 1100 depth=3000\n"
@@ -457,7 +400,7 @@ test "overlapping subscriptions are merged, and end with their connections" with
 }
 
 test "as the link fades, the less important is slowed and then suspended" with scenarios {
-  with_broker(() => {
+  with_broker(_ => {
     _ = connect_gateway(1200)
     _ = send("ann", "subscribe temp 1000 4000 low\n")
     _ = send("bo", "subscribe depth 1000 4000 high\n")
@@ -475,7 +418,7 @@ test "as the link fades, the less important is slowed and then suspended" with s
 }
 
 test "subscriptions wait for a gateway, and outlast it" with scenarios {
-  with_broker(() => {
+  with_broker(_ => {
     expect send("ann", "subscribe depth 1000 1000\n") == "ok\nsuspended depth no-link\n"
     wait(5m)
     expect connect_gateway(2000) == "plan 2000 depth=1000\n"
@@ -491,7 +434,7 @@ test "subscriptions wait for a gateway, and outlast it" with scenarios {
 }
 
 test "a refused command changes nothing, and the connection stays open" with scenarios {
-  with_broker(() => {
+  with_broker(_ => {
     _ = connect_gateway(2000)
     _ = send("ann", "subscribe depth 1000 1000\n")
     _ = receive("link")
@@ -509,7 +452,7 @@ test "a refused command changes nothing, and the connection stays open" with sce
 
 test "a scientist with 100 subscriptions can still change one, or swap it for another"
     with scenarios {
-  with_custom_broker(token, List.filled_by(101, i => "m{i} 100\n").join(""), () => {
+  with_broker(measurements: List.filled_by(101, i => "m{i} 100\n").join(""), _ => {
     _ = send("ann", List.filled_by(100, i => "subscribe m{i} 1000 1000\n").join(""))
     expect send("ann", "subscribe m100 1000 1000\n") == "error too-many-subscriptions\n"
     expect send("bo", "subscribe m100 1000 1000\n") == "ok\nsuspended m100 no-link\n"
@@ -520,7 +463,7 @@ test "a scientist with 100 subscriptions can still change one, or swap it for an
 
 test "when three race for room for one, one gets it and the others are told" with scenarios {
   names = ["depth", "temp", "sonar"]
-  with_broker(() => {
+  with_broker(_ => {
     _ = connect_gateway(1100)
     replies = simulate(only: [], () => tasks.map(names, name => {
       interval = if name == "sonar" { 10_000 } else { 1000 }
@@ -533,13 +476,9 @@ test "when three race for room for one, one gets it and the others are told" wit
   })
 }
 
-fn readings(name: Str, seconds: [Int]) -> Text {
-  seconds.map(second => "reading {name} {second * 1000} v{second}\n").join("")
-}
-
 test "a burst of readings is thinned for each scientist, and a suspended one gets none"
     with scenarios {
-  with_broker(() => {
+  with_broker(_ => {
     _ = connect_gateway(1110)
     _ = send("ann", "subscribe depth 1000 1000\n")
     _ = send("bo", "subscribe depth 3500 9000\n")
@@ -558,7 +497,7 @@ test "a burst of readings is thinned for each scientist, and a suspended one get
 }
 
 test "thinning follows the plan as it changes, and readings stop at an unsubscribe" with scenarios {
-  with_broker(() => {
+  with_broker(_ => {
     _ = connect_gateway(1100)
     _ = send("ann", "subscribe depth 1000 9000\n")
     _ = send("bo", "subscribe depth 3000 9000\n")
@@ -575,7 +514,7 @@ test "thinning follows the plan as it changes, and readings stop at an unsubscri
 test "when the plan slows, a reading that was held back goes out if the next would be too late"
     with scenarios {
   is_fade = each(false, true)
-  with_broker(() => {
+  with_broker(_ => {
     _ = connect_gateway(2000)
     _ = send("ann", "subscribe depth 5000 5000\n")
     _ = send("bo", "subscribe depth 1000 1000\n")
@@ -598,7 +537,7 @@ test "when the plan slows, a reading that was held back goes out if the next wou
 test "a reading that's earlier than the one that's held is passed on, and the held one never is"
     with scenarios {
   stray = each(0, 1)
-  with_broker(() => {
+  with_broker(_ => {
     _ = connect_gateway(2000)
     _ = send("ann", "subscribe depth 5000 5000\n")
     _ = send("bo", "subscribe depth 1000 1000\n")
@@ -613,7 +552,7 @@ test "when the clock is set back, the next reading is passed on and thinning goe
     with scenarios {
   restart = each(1, 0)
   is_link_lost = each(false, true)
-  with_broker(() => {
+  with_broker(_ => {
     _ = connect_gateway(1200)
     _ = send("bo", "subscribe depth 1000 1000\n")
     _ = send("ann", "subscribe depth 60000 60000\n")
@@ -632,7 +571,7 @@ test "when the clock is set back, the next reading is passed on and thinning goe
 }
 
 test "a repeated time isn't taken for a clock that was set back" with scenarios {
-  with_broker(() => {
+  with_broker(_ => {
     _ = connect_gateway(1200)
     _ = send("bo", "subscribe depth 1000 1000\n")
     _ = send("ann", "subscribe depth 60000 60000\n")
@@ -642,7 +581,7 @@ test "a repeated time isn't taken for a clock that was set back" with scenarios 
 }
 
 test "a scientist who unsubscribes and comes back gets the very next reading" with scenarios {
-  with_broker(() => {
+  with_broker(_ => {
     _ = connect_gateway(2000)
     _ = send("ann", "subscribe depth 1000 1000\n")
     _ = send("bo", "subscribe depth 5000 5000\n")
@@ -655,7 +594,7 @@ test "a scientist who unsubscribes and comes back gets the very next reading" wi
 
 test "a bad reading is refused without ending the link, and a scientist can't supply one"
     with scenarios {
-  with_broker(() => {
+  with_broker(_ => {
     _ = send("ann", "subscribe depth 1000 1000\n")
     _ = connect_gateway(2000)
     _ = receive("ann")
@@ -668,7 +607,7 @@ test "a bad reading is refused without ending the link, and a scientist can't su
 }
 
 test "a value can't carry a control character to a scientist" with scenarios {
-  with_broker(() => {
+  with_broker(_ => {
     _ = send("ann", "subscribe depth 1000 1000\n")
     _ = connect_gateway(2000)
     _ = receive("ann")
@@ -678,7 +617,7 @@ test "a value can't carry a control character to a scientist" with scenarios {
 }
 
 test "a scientist who stops reading is cut off, and holds up nobody" with scenarios {
-  with_broker(() => {
+  with_broker(_ => {
     _ = connect_gateway(2000)
     _ = send("stuck", "subscribe depth 1000 1000\nsubscribe temp 1000 1000\n")
     _ = send("ann", "subscribe depth 1000 1000\n")
@@ -687,11 +626,10 @@ test "a scientist who stops reading is cut off, and holds up nobody" with scenar
     since = checkpoint()
     var sent = ""
     for batch in 0..20 {
-      lines =
-        List.filled_by(10, i => "reading depth {(batch * 10 + i) * 1000} {"f".repeat(4000)}\n")
-      expect send("link", lines.join("")) == ""
-      expect receive("ann") == lines.join("")
-      sent.add(lines.join(""))
+      lines = large_readings(10, first_second: batch * 10)
+      expect send("link", lines) == ""
+      expect receive("ann") == lines
+      sent.add(lines)
     }
 
     // What they do get has no gaps.
@@ -706,22 +644,22 @@ test "a scientist who stops reading is cut off, and holds up nobody" with scenar
 test "a scientist who reads nothing for a minute is dropped, and their share goes to another"
     with scenarios {
   count = each(30, 200)  // Too much for their socket, and then for their outbox as well.
-  with_broker(() => {
+  with_broker(_ => {
     _ = connect_gateway(1100)
     _ = send("stuck", "subscribe depth 1000 1000\n")
     expect send("ann", "subscribe temp 1000 1000\n") == "ok\nsuspended temp no-room\n"
     _ = receive("link")
 
     since = checkpoint()
-    lines = List.filled_by(count, i => "reading depth {i * 1000} {"f".repeat(4000)}\n")
-    expect send("link", lines.join("")) == ""
+    lines = large_readings(count)
+    expect send("link", lines) == ""
     wait(55s)
     expect send("link", "capacity 1100\n") == "plan 1100 depth=1000\n"
     wait(6s)
     expect receive("link") == "plan 1100 temp=1000\n"
     expect receive("ann") == "active temp 1000\n"
     expect closings(since) == ["closed 127.0.0.1 lost"]
-    expect lines.join("").starts_with(send_last("stuck", ""))
+    expect lines.starts_with(send_last("stuck", ""))
   })
 }
 
@@ -760,7 +698,7 @@ fn TcpTimers.time_to_give_up(self, next_write: Duration) -> Duration {
 test "a scientist who vanishes loses their share in two minutes, and a silent one keeps theirs"
     with scenarios {
   first_reading = Duration.from_seconds(each(0..=120))  // At 120 s, there's none.
-  with_broker(() => {
+  with_broker(_ => {
     _ = connect_gateway(1100)
     earlier = Sockets.set_option.calls.size
     expect send("ann", "subscribe depth 1000 1000\n") == "ok\nactive depth 1000\n"
@@ -790,7 +728,7 @@ test "a scientist who vanishes loses their share in two minutes, and a silent on
 }
 
 test "a ship full of scientists doesn't keep the gateway out" with scenarios {
-  with_broker(() => {
+  with_broker(_ => {
     for i in 0..200 {
       expect send("s{i}", "subscribe depth 1000 1000\n").starts_with("ok\n")
     }
@@ -827,7 +765,7 @@ test "whatever the gateway sent before a fade, it's heeded before scientists' qu
     :refused => "reading oxygen 0 1\n"
   })
 
-  with_broker(() => {
+  with_broker(_ => {
     _ = connect_gateway(2000)
     for who in Scientist.all { _ = send(who.name, "subscribe depth 1000 1000\n") }
     (_, heard) = tasks.all(
@@ -848,12 +786,11 @@ test "whatever the gateway sent before a fade, it's heeded before scientists' qu
 
 test "a gateway that's stuck with lines waiting only holds up commands for a second"
     with scenarios {
-  with_broker(() => {
+  with_broker(_ => {
     _ = send("ann", "subscribe depth 1000 1000\n")
 
     // It reads none of its plans, which fill its socket before the broker has read all of this.
-    stuck = net.connect("127.0.0.1", 8090) catch e { panic("can't connect: {e}") }
-    _ = Net.write(stuck, "gateway {token} 2000\n" + "capacity 2000\n".repeat(4000))
+    stuck = connect_raw("gateway {token} 2000\n" + "capacity 2000\n".repeat(4000))
     expect receive("ann") == "active depth 1000\n"
     expect write_bytes("ann", "link\n", 500ms).bytes().is_empty()
     expect receive("ann") == "link 2000 2000 0\n"
@@ -863,8 +800,8 @@ test "a gateway that's stuck with lines waiting only holds up commands for a sec
 
 test "a scientist whose command is held is still sent a backlog that would overflow their outbox"
     with scenarios {
-  lines = List.filled_by(200, i => "reading depth {i * 1000} {"f".repeat(4000)}\n").join("")
-  with_broker(() => {
+  lines = large_readings(200)
+  with_broker(_ => {
     _ = connect_gateway(2000)
     _ = send("ann", "subscribe depth 1000 1000\n")
     (_, heard) = tasks.all(() => send("link", lines), () => send("ann", "link\n".repeat(5)))
@@ -873,13 +810,9 @@ test "a scientist whose command is held is still sent a backlog that would overf
   })
 }
 
-fn closings(since: Checkpoint) -> List<Text> {
-  since.log_lines().filter(line => line.starts_with("closed"))
-}
-
 test "a scientist's typo is quoted in the log, whichever line it is" with scenarios {
   (before, after) = (each("", "link\n\n"), each("", "list\n"))
-  with_broker(() => {
+  with_broker(_ => {
     since = checkpoint()
     reply = send_last("ann", "{before}subscibe depth 1000 4000\n{after}")
     expect reply == if before == "" { "error bad-line\n" } else { "link down\nerror bad-line\n" }
@@ -888,7 +821,7 @@ test "a scientist's typo is quoted in the log, whichever line it is" with scenar
 }
 
 test "the log quotes a capacity with a fraction, and says that the gateway is gone" with scenarios {
-  with_broker(() => {
+  with_broker(_ => {
     _ = connect_gateway(1200)
     _ = send("ann", "subscribe depth 1000 4000\n")
     _ = receive("link")
@@ -902,7 +835,7 @@ test "the log quotes a capacity with a fraction, and says that the gateway is go
 
 test "a quote leaves out the line's ending" with scenarios {
   line = each("reading depth 52000 6490.2 m", "")
-  with_broker(() => {
+  with_broker(_ => {
     _ = connect_gateway(1200)
     since = checkpoint()
     expect send_last("link", line + each("\r\n", "\n")) == "error bad-line\n"
@@ -911,7 +844,7 @@ test "a quote leaves out the line's ending" with scenarios {
 }
 
 test "the log hides a long line, and has no quote for one that's too long" with scenarios {
-  with_broker(() => {
+  with_broker(_ => {
     since = checkpoint()
     for size in [80, 81, 5000] { _ = send_last("s{size}", "x".repeat(size) + "\n") }
     hidden = `closed 127.0.0.1 bad-line "[hidden]"`
@@ -920,7 +853,7 @@ test "the log hides a long line, and has no quote for one that's too long" with 
 }
 
 test "the log hides a line with bytes that can't be printed" with scenarios {
-  with_broker(() => {
+  with_broker(_ => {
     since = checkpoint()
     reply = write_bytes("ann", concat(["list", [27], "[2J", [255], "\n"]), 1s)
     expect reply.bytes().utf8_lossy() == "error bad-line\n"
@@ -937,7 +870,7 @@ test "a refused sign-in is hidden, whether its token is right or wrong" with sce
     ("gateway {token}", "bad-line"),
     ("gatway {token} 1200", "bad-line"),
   )
-  with_broker(() => {
+  with_broker(_ => {
     since = checkpoint()
     _ = send_last("link", line + "\n")
     expect closings(since) == ["closed 127.0.0.1 {code} \"[hidden]\""]
@@ -947,7 +880,7 @@ test "a refused sign-in is hidden, whether its token is right or wrong" with sce
 test "no token is quoted, whoever sends it and whenever" with scenarios {
   spare = "Zq7k-w2Hx9-mT4:bV"
   first_line = each("list\n", "gateway {token} 1200\n")
-  with_tokens("ship:{token},spare:{spare}", _ => {
+  with_broker(tokens: "ship:{token},spare:{spare}", _ => {
     _ = send("client", first_line)
     since = checkpoint()
     expect send_last("client", "sign in as {each(token, spare)}\n") == "error bad-line\n"
@@ -959,7 +892,7 @@ test "no token is quoted, whoever sends it and whenever" with scenarios {
 // and the log's `closed` lines.
 fn answers_to(secret: Str, lines: [List<u8>]) -> (List<Text>, List<Text>) {
   var replies = List<Text>(), logged = List<Text>()
-  with_tokens(json.object().put(secret, "ship").finish(), _ => {
+  with_broker(tokens: json.object().put(secret, "ship").finish(), _ => {
     since = checkpoint()
     for i, line in lines {
       replies.push(write_bytes("client {i}", line + ['\n'], 1s).bytes().utf8_lossy())
@@ -1060,7 +993,7 @@ fn Piece.bytes(self) -> List<u8> {
 test "whatever a client sends, a closing error gets one printable line with no token in it" (
   pieces: Pieces,
 ) with scenarios {
-  with_broker(() => {
+  with_broker(_ => {
     since = checkpoint()
     reply = write_bytes("ann", pieces.flat_map(piece => piece.bytes()) + ['\n'], 1s)
     code = last_line(reply.bytes().utf8_lossy()).strip_prefix("error ").map(word => copy word)
@@ -1073,7 +1006,7 @@ test "whatever a client sends, a closing error gets one printable line with no t
 }
 
 test "when several are cut off at once, each gets one line, with what they sent" with scenarios {
-  with_broker(() => {
+  with_broker(_ => {
     _ = connect_gateway(1200)
     since = checkpoint()
     sent = [("ann", "lisst"), ("bo", "list\nlinc"), ("cy", "x".repeat(5000)), ("link", "capacity")]
@@ -1090,7 +1023,7 @@ test "when several are cut off at once, each gets one line, with what they sent"
 
 test "an error that leaves the connection open isn't logged, nor is hanging up or a shutdown"
     with scenarios {
-  with_broker(() => {
+  with_broker(broker => {
     _ = connect_gateway(1200)
     since = checkpoint()
     expect send("ann", "subscribe depht 1000 4000\n") == "error unknown-measurement\n"
@@ -1103,7 +1036,8 @@ test "an error that leaves the connection open isn't logged, nor is hanging up o
     wait(5s)
     expect since.log_lines() == []
 
-    send_sigterm()
+    broker.signal(:term)
+    expect broker.wait_for_exit(30s) == 0
     expect closings(since) == []
   })
 }
@@ -1116,11 +1050,10 @@ test "however a scientist's subscriptions end, the log has one line for it, unle
   unread: UnreadCount,
   is_mid_line: Bool,
 ) with scenarios {
-  with_broker(() => {
+  with_broker(_ => {
     _ = connect_gateway(2000)
     since = checkpoint()
-    ann = net.connect("127.0.0.1", 8090) catch e { panic("can't connect: {e}") }
-    _ = Net.write(ann, "subscribe depth 1000 1000\n" + if is_mid_line { "subscr" } else { "" })
+    ann = connect_raw("subscribe depth 1000 1000\n" + if is_mid_line { "subscr" } else { "" })
     expect receive("link") == "plan 2000 depth=1000\n"
 
     count = match ending {
@@ -1129,8 +1062,7 @@ test "however a scientist's subscriptions end, the log has one line for it, unle
       :resets | :mistypes | :overlong_line => unread
     }
 
-    lines = List.filled_by(count, i => "reading depth {i * 1000} {"f".repeat(4000)}\n")
-    var plans = send("link", lines.join(""))
+    var plans = send("link", large_readings(count))
     match ending {
       :hangs_up => Net.shutdown(ann)
       :resets => {
@@ -1154,7 +1086,7 @@ test "however a scientist's subscriptions end, the log has one line for it, unle
 
 test "a replaced gateway is logged once, whether or not it was sending a line" with scenarios {
   line = each("", "capacity 1200\n", "reading depth 0 1\n")
-  with_broker(() => {
+  with_broker(_ => {
     _ = connect_gateway(1200)
     since = checkpoint()
     _ = simulate(
@@ -1169,7 +1101,7 @@ test "a replaced gateway is logged once, whether or not it was sending a line" w
 
 test "a connection that's silent, or whose line is too long, is logged with no line"
     with scenarios {
-  with_broker(() => {
+  with_broker(_ => {
     since = checkpoint()
     _ = connect_gateway(1200)
     _ = send("ann", "subscr")
@@ -1183,11 +1115,9 @@ test "a connection that's silent, or whose line is too long, is logged with no l
   })
 }
 
-fn last_line(text: Str) -> Text { text.lines().last() else "" }
-
 test "however a fade, a departure and a subscription interleave, everyone ends up agreeing"
     with scenarios {
-  with_broker(() => {
+  with_broker(_ => {
     _ = connect_gateway(2000)
     _ = send("ann", "subscribe sonar 1000 10000 high\n")
     (plans, _, notices) = simulate(
@@ -1206,23 +1136,9 @@ test "however a fade, a departure and a subscription interleave, everyone ends u
   })
 }
 
-// Checks a plan as the gateway would, from the line alone: over an hour, its readings and the
-// crew's share have to fit the capacity that it names.
-fn is_affordable(line: Str) -> Bool {
-  words = line.words().list()
-  capacity = words[1].to_int() else panic("no capacity")
-  bits = words[2..].sum(entry => {
-    (name, interval) = entry.cut('=')
-    count = 3_600_000 / (interval?.to_int() else panic("no interval"))
-    count * if name == "sonar" { 1000 } else { 100 }
-  })
-
-  bits == 0 or bits + 1000 * 3600 <= capacity * 3600
-}
-
 test "on a link that alternates, a submersible sends no more in an hour than science had room for"
     with scenarios {
-  with_custom_broker(token, "image 16000\n", () => {
+  with_broker(measurements: "image 16000\n", _ => {
     _ = connect_gateway(1200)
     _ = send("ann", "subscribe image 10000 600000\n")
     _ = receive("link")
@@ -1242,17 +1158,17 @@ test "on a link that alternates, a submersible sends no more in an hour than sci
 }
 
 // Ann has all of a link of 1100, and would take 1000 more.
-fn with_ann_on_link(options: Str = "--wobble 10 --settle 4", scene: fn()) {
-  with_custom_broker(token, "depth 100\ntemp 100\n", options, () => {
+fn with_ann_on_link(options: Str = "--wobble 10 --settle 4", scene: fn(HostProcess)) {
+  with_broker(options, "depth 100\ntemp 100\n", broker => {
     expect connect_gateway(1100) == "plan 1100\n"
     expect send("ann", "subscribe depth 100 4000\n") == "ok\nactive depth 1000\n"
     expect receive("link") == "plan 1100 depth=1000\n"
-    scene()
+    scene(broker)
   })
 }
 
 test "while the capacity wobbles, the plan stays at its lowest" with scenarios {
-  with_ann_on_link(() => {
+  with_ann_on_link(_ => {
     expect send("link", "capacity 1200\n") == "plan 1200 depth=1000\n"
     expect send("ann", "link\n") == "link 1200 1100 4\n"
     expect send("link", "capacity 1080\n") == "plan 1080 depth=1250\n"
@@ -1265,7 +1181,7 @@ test "while the capacity wobbles, the plan stays at its lowest" with scenarios {
 }
 
 test "without a wobble, the plan follows the stated capacity at once" with scenarios {
-  with_ann_on_link(each("", "--wobble 0", "--settle 4"), () => {
+  with_ann_on_link(each("", "--wobble 0", "--settle 4"), _ => {
     expect send("link", "capacity 1200\n") == "plan 1200 depth=500\n"
     expect receive("ann") == "active depth 500\n"
     expect send("ann", "link\n") == "link 1200 1200 0\n"
@@ -1292,7 +1208,7 @@ fn Stopwatch.receive_at(self, time: Duration, connection: Str) -> Text {
 
 test "the plan settles to the lowest capacity that stood, with nobody sending anything"
     with scenarios {
-  with_ann_on_link(() => {
+  with_ann_on_link(_ => {
     watch = Stopwatch()
     expect watch.send_at(0s, "link", "capacity 1200\n") == "plan 1200 depth=1000\n"
     expect watch.send_at(1s, "link", "capacity 1125\n") == "plan 1125 depth=1000\n"
@@ -1305,7 +1221,7 @@ test "the plan settles to the lowest capacity that stood, with nobody sending an
 }
 
 test "the wait starts afresh after the two capacities were equal" with scenarios {
-  with_ann_on_link(() => {
+  with_ann_on_link(_ => {
     watch = Stopwatch()
     expect watch.send_at(0s, "link", "capacity 1200\n") == "plan 1200 depth=1000\n"
     expect watch.send_at(1s, "link", "capacity 1100\n") == "plan 1100 depth=1000\n"
@@ -1317,7 +1233,7 @@ test "the wait starts afresh after the two capacities were equal" with scenarios
 
 test "after a fade the plan jumps most of the way back, and each jump restarts the wait"
     with scenarios {
-  with_ann_on_link(() => {
+  with_ann_on_link(_ => {
     expect send("link", "capacity 500\n") == "plan 500\n"
     expect receive("ann") == "suspended depth no-room\n"
     watch = Stopwatch()
@@ -1332,7 +1248,7 @@ test "after a fade the plan jumps most of the way back, and each jump restarts t
 }
 
 test "settling can resume one scientist, slow others and release a held reading" with scenarios {
-  with_custom_broker(token, "depth 100\ntemp 100\n", "--wobble 10 --settle 4", () => {
+  with_broker("--wobble 10 --settle 4", "depth 100\ntemp 100\n", _ => {
     _ = connect_gateway(1140)
     _ = send("ann", "subscribe depth 2000 2000\n")
     expect send("bo", "subscribe depth 500 2000\n") == "ok\nactive depth 715\n"
@@ -1354,7 +1270,7 @@ test "settling can resume one scientist, slow others and release a held reading"
 }
 
 test "a gateway that takes over carries on with the same wait" with scenarios {
-  with_ann_on_link(() => {
+  with_ann_on_link(_ => {
     watch = Stopwatch()
     _ = send("link", "capacity 1200\n")
     expect watch.send_at(2s, "spare", "gateway {token} 1200\n") == "plan 1200 depth=1000\n"
@@ -1366,7 +1282,7 @@ test "a gateway that takes over carries on with the same wait" with scenarios {
 }
 
 test "nothing from before an outage counts" with scenarios {
-  with_ann_on_link(() => {
+  with_ann_on_link(_ => {
     watch = Stopwatch()
     _ = send("link", "capacity 1200\n")
     wait(1s - watch.elapsed())
@@ -1383,7 +1299,7 @@ test "nothing from before an outage counts" with scenarios {
 
 test "`link` can be a scientist's first line, takes no arguments, and isn't for the gateway"
     with scenarios {
-  with_broker(() => {
+  with_broker(_ => {
     expect send("ann", "link\n") == "link down\n"
     _ = connect_gateway(0)
     expect send("bo", "link\n") == "link 0 0 0\n"
@@ -1393,7 +1309,7 @@ test "`link` can be a scientist's first line, takes no arguments, and isn't for 
 }
 
 test "a settling that changes no interval is only seen by asking" with scenarios {
-  with_custom_broker(token, catalog_text, "--wobble 10 --settle 4", () => {
+  with_broker("--wobble 10 --settle 4", _ => {
     _ = send("ann", "subscribe depth 1000 1000\n")
     _ = connect_gateway(1100)
     _ = receive("ann")
@@ -1407,7 +1323,7 @@ test "a settling that changes no interval is only seen by asking" with scenarios
 }
 
 test "settling doesn't keep a silent gateway connected" with scenarios {
-  with_ann_on_link("--wobble 10 --settle 50", () => {
+  with_ann_on_link("--wobble 10 --settle 50", _ => {
     watch = Stopwatch()
     _ = send("link", "capacity 1200\n")
     expect watch.receive_at(50s, "link") == "plan 1200 depth=500\n"
@@ -1417,7 +1333,7 @@ test "settling doesn't keep a silent gateway connected" with scenarios {
 
 test "the wait is five minutes by default, however the ship's clocks are set" with scenarios {
   shift = each(1h, -1h)
-  with_ann_on_link("--wobble 10", () => {
+  with_ann_on_link("--wobble 10", _ => {
     watch = Stopwatch()
     _ = send("link", "capacity 1200\n")
     move_clock(shift)
@@ -1430,18 +1346,18 @@ test "the wait is five minutes by default, however the ship's clocks are set" wi
 }
 
 test "a shutdown doesn't wait for the capacity to settle" with scenarios {
-  with_ann_on_link("--wobble 50 --settle 3600", () => {
+  with_ann_on_link("--wobble 50 --settle 3600", broker => {
     expect send("link", "capacity 2200\n") == "plan 2200 depth=1000\n"
     since = checkpoint()
-    send_sigterm()
-    expect since.exit_codes() == [0]
+    broker.signal(:term)
+    expect broker.wait_for_exit(1s) == 0
     expect checkpoint().at - since.at < 1000
   })
 }
 
 test "a fade that races with a settling leaves no plan that the link can't afford" with scenarios {
   moment = 3995ms + 1ms * each(0..10)
-  with_ann_on_link(() => {
+  with_ann_on_link(_ => {
     watch = Stopwatch()
     _ = send("link", "capacity 1200\n")
     wait(moment - watch.elapsed())
@@ -1488,10 +1404,8 @@ fn count_plans_in_a_dive(seed: u64) -> Int {
 test "over an hour's dive, a wobble of 10 spares the submersible nine in ten new plans"
     with scenarios {
   seed = u64(each(1, 2, 3))
-  with_broker(() => { expect count_plans_in_a_dive(seed) > 350 })
-  with_custom_broker(token, catalog_text, "--wobble 10", () => {
-    expect count_plans_in_a_dive(seed) < 35
-  })
+  with_broker(_ => { expect count_plans_in_a_dive(seed) > 350 })
+  with_broker("--wobble 10", _ => { expect count_plans_in_a_dive(seed) < 35 })
 }
 
 type Scientist = ann | bo | cy
@@ -1772,7 +1686,7 @@ fn Ship.check(edit self, step: Step) {
 
 fn check_against_model(wobble: Percent, steps: [Step]) {
   options = "--wobble {wobble} --settle {settle_time.seconds()}"
-  with_custom_broker(token, catalog_text, options, () => {
+  with_broker(options, _ => {
     var ship = Ship { wobble }
     for step in steps {
       // A settling is a step of its own, and mustn't come partway through another.
