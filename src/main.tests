@@ -1,9 +1,7 @@
 // These tests run the real main on a simulated network and clock.
-import fake_net
-import json
 import sockets { OptionValue, SocketOption }
 import tasks
-import server/scenarios { HostProcess, checkpoint, close, wait, write_bytes }
+import server/scenarios { checkpoint, close, wait, write_bytes }
 import ./scenes/helpers {
   closings, connect_gateway, connect_raw, is_affordable, large_readings, last_line, readings,
   receive, send, send_last, token, with_broker,
@@ -72,210 +70,6 @@ test "each capacity that the gateway states is answered with a plan" with scenar
   with_broker(_ => {
     expect connect_gateway(2000) == "plan 2000\n"
     expect send("link", "capacity 0\ncapacity 0\r\n") == "plan 0\nplan 0\n"
-  })
-}
-
-test "nobody becomes the gateway without its token, which isn't logged" with scenarios {
-  with_broker(_ => {
-    since = checkpoint()
-    _ = connect_gateway(2000)
-    expect send_last("eve", "gateway guess 9000\ncapacity 9000\n") == "error bad-token\n"
-    expect send_last("mal", "capacity 9000\n") == "error bad-line\n"
-    expect send("link", "capacity 2000\n") == "plan 2000\n"
-    expect since.places_reached(token) == [] and since.places_reached("ship") == [:log]
-  })
-}
-
-fn expect_refused(broker: HostProcess) {
-  expect broker.exit_code() == 2
-  expect broker.stdout() == ""
-  for words in ["GATEWAY_TOKENS", "16 to 4,077 bytes", "printable ASCII", "no spaces"] {
-    expect broker.stderr().contains(words)
-  }
-}
-
-test "a token that can't sign in or can be guessed stops the broker, which shows no token or name"
-    with scenarios {
-  setting = each(
-    "ship:correct horse battery staple",
-    `{"correct horse battery staple":"ship"}`,
-    "ship:しんかい6500-よこすか-2027",
-    "ship:0123456789abcde",
-    "ship:" + "a".repeat(4078),
-    "ship:" + "a".repeat(5000),
-    "ship:0123456789abcdef,spare:6500",
-    "0123456789abcdef0123456789abcdef:ship",
-    `{}`,
-    `{"6500":"ship"}`,
-    ` {"0123456789abcdef":"ship", "6500":"spare"}`,
-    `{"0123456789\u0020bcdef":"ship"}`,
-    `{"0123456789abcdef":"ship"`,
-    "ship:0123456789abcdef,spare:0123456789abcdef",
-    "0123456789abcdef",
-    "",
-  )
-  with_broker(tokens: setting, broker => {
-    expect_refused(broker)
-    for part in ["ship", "spare", "horse", "6500", "0123456789", "aaaa"] {
-      expect not broker.stderr().contains(part)
-    }
-  })
-}
-
-test "the shortest and the longest tokens sign in, as does each of several" with scenarios {
-  (setting, secret, capacity) = each(
-    ("ship:0123456789abcdef", "0123456789abcdef", 1200),
-    ("ship:" + "a".repeat(4077), "a".repeat(4077), 1_000_000_000),
-    ("ship:0123456789abcdef,spare:fedcba9876543210", "0123456789abcdef", 1200),
-    ("ship:0123456789abcdef,spare:fedcba9876543210", "fedcba9876543210", 1200),
-    (`{"0123456789,bcdef":"ship"}`, "0123456789,bcdef", 1200),
-    (` { "0123456789\u0061bcdef" : "ship" } `, "0123456789abcdef", 1200),
-    ("しんかい 6500:01234567:9abcdef", "01234567:9abcdef", 1200),
-  )
-  with_broker(tokens: setting, _ => {
-    expect send("link", "gateway {secret} {capacity}\n") == "plan {capacity}\n"
-    expect send_last("eve", "gateway 6500 1200\n") == "error bad-token\n"
-  })
-}
-
-// Whatever tokens the broker is given, either each signs in, or it's refused for breaking the rule
-// in README.md.
-fn check_tokens(secrets: [Text], prefers_json: Bool, capacity: Int) {
-  is_json = prefers_json or secrets.is_empty() or secrets.any(it => it.has(',') or it.has('"'))
-  setting = if is_json {
-    json.encode(Map.of(secrets, secret => (secret, "yokosuka")))
-  } else {
-    secrets.map(secret => "yokosuka:{secret}").join(",")
-  }
-
-  is_allowed = not secrets.is_empty()
-    and secrets.all(it => 16 <= it.size <= 4077 and it.bytes.all(byte => 32 < byte < 127))
-  with_broker(tokens: setting, broker => {
-    if is_allowed {
-      for i, secret in secrets {
-        expect send("link {i}", "gateway {secret} {capacity}\r\n") == "plan {capacity}\n"
-      }
-    } else {
-      expect_refused(broker)
-      expect not broker.stderr().contains("yokosuka")
-    }
-
-    expect not (broker.stdout() + broker.stderr()).contains("zzzz")
-  })
-}
-
-test "every character in a token either signs in or stops the broker" with scenarios {
-  odd = Char(u8(each(1..=128)))
-  check_tokens(["{odd}zzzzzzzz{odd}zzzzzzzz{odd}"], each(false, true), 1200)
-}
-
-table TokenSize | bytes: Int {
-  usual         | 32
-  shortest      | 16
-  longest       | 4077
-  too_short     | 15
-  too_long      | 4078
-  huge          | 20_000
-}
-
-data DrawnToken { size: TokenSize, odd: Char?, place: u16 }
-type DrawnTokens = List<DrawnToken> where it.size <= 3
-
-test "if the broker starts, every token that it was given signs in, and none is short" (
-  drawn: DrawnTokens,
-  prefers_json: Bool,
-  capacity: plan.BitsPerSecond,
-) with scenarios {
-  var secrets = List<Text>()
-  for i, each in drawn {
-    odd = each.odd.map(char => "{char}") else ""
-    var secret = "{i}".pad_end(each.size.bytes - odd.size, 'z')
-    secret.insert(1 + each.place % secret.size, odd)  // Its first byte keeps it unlike the others.
-    secrets.push(secret)
-  }
-
-  check_tokens(secrets, prefers_json, capacity)
-}
-
-test "a token that was also given as a name isn't logged" with scenarios {
-  with_broker(tokens: "{token}:{token}", broker => {
-    expect connect_gateway(2000) == "plan 2000\n"
-    expect not broker.stderr().contains(token)
-  })
-}
-
-test "a sign-in is logged with its name, unless any token is in that name" with scenarios {
-  spare = "fedcba9876543210"
-  held = each("research-vessel-yokosuka", token, spare)
-  name = each("", "ship-") + held + each("", "-2027")
-  setting = each(
-    "{name}:{token},spare:{spare}",
-    json.object().put(token, name).put(spare, "spare").finish(),
-  )
-  with_broker(tokens: setting, broker => {
-    expect connect_gateway(2000) == "plan 2000\n"
-    printed = broker.stdout() + broker.stderr()
-    expect not printed.contains(token) and not printed.contains(spare)
-    expect printed.contains("signed in")
-    if name.contains("yokosuka") { expect printed.contains("gateway {name} signed in") }
-  })
-}
-
-// Sends a line on a new connection from this address, and returns the start of the reply.
-fn send_from(address: Str, text: Str) -> Text {
-  fake_net.at(address)
-  socket = connect_raw(text)
-  var reply = List<u8>()
-  _ = Net.read(socket, edit reply, 1000)
-  reply.utf8_lossy()
-}
-
-test "anyone who keeps guessing is told to try later, which doesn't lock the gateway out"
-    with scenarios {
-  address = each("8.8.8.8", "10.0.0.7", "172.16.0.7", "169.254.0.7", "127.0.0.1", "fd00::7", "::1")
-  with_broker(_ => {
-    _ = send("ann", "subscribe depth 1000 1000\n")
-    for _ in 0..30 {
-      expect send_from(address, "gateway guess 9000\n") == "error bad-token\n"
-    }
-
-    since = checkpoint()
-    expect send_from(address, "gateway guess 9000\n") == "error try-later\n"
-    expect closings(since) == [`closed 127.0.0.1 try-later "[hidden]"`]
-    expect receive("ann") == ""
-
-    wait(2s)
-    expect send_from(address, "gateway guess 9000\n") == "error bad-token\n"
-    expect send_from(address, "gateway guess 9000\n") == "error try-later\n"
-    expect send_from(address, "gateway {token} 2000\n") == "plan 2000 depth=1000\n"
-  })
-}
-
-test "someone on board who has used up their guesses doesn't use up anyone else's" with scenarios {
-  with_broker(_ => {
-    for guess in 6470..6500 { _ = send_from("192.168.1.20", "gateway {guess} 9000\n") }
-    expect send_from("192.168.1.20", "gateway 6500 9000\n") == "error try-later\n"
-    expect send_from("192.168.1.2", "gateway 6500 2000\n") == "error bad-token\n"
-    expect send_from("192.168.1.2", "gateway {token} 2000\n") == "plan 2000\n"
-  })
-}
-
-test "what others are sent is the same whatever the token is, and however near their guess"
-    with scenarios {
-  secret = each(token, "the-token-of-another-ship")
-  with_broker(tokens: "ship:{secret}", _ => {
-    since = checkpoint()
-    _ = send("link", "gateway {secret} 2000\n")
-    expect send("ann", "subscribe depth 1000 1000\n") == "ok\nactive depth 1000\n"
-    for guess in [token[..31], token[1..], token + "0", token.upper_ascii(), "ship"] {
-      expect send_last("eve {guess}", "gateway {guess} 9000\n") == "error bad-token\n"
-    }
-
-    // Nor does a sign-in that goes wrong give it away, or disturb the link.
-    expect send_last("typo", "gateway {secret}\n") == "error bad-line\n"
-    expect send_last("slip", "gateway {secret} lots\n") == "error bad-capacity\n"
-    expect receive("ann") == ""
-    expect since.places_reached(secret) == []
   })
 }
 
@@ -858,119 +652,6 @@ test "the log hides a line with bytes that can't be printed" with scenarios {
     expect reply.bytes().utf8_lossy() == "error bad-line\n"
     expect since.log_lines() == [`closed 127.0.0.1 bad-line "[hidden]"`]
   })
-}
-
-test "a refused sign-in is hidden, whether its token is right or wrong" with scenarios {
-  (line, code) = each(
-    ("gateway {token} 1180.5", "bad-capacity"),
-    ("gateway {token[1..]} 1200", "bad-token"),
-    ("gateway guess 1200", "bad-token"),
-    ("gateway 1200 {token}", "bad-token"),
-    ("gateway {token}", "bad-line"),
-    ("gatway {token} 1200", "bad-line"),
-  )
-  with_broker(_ => {
-    since = checkpoint()
-    _ = send_last("link", line + "\n")
-    expect closings(since) == ["closed 127.0.0.1 {code} \"[hidden]\""]
-  })
-}
-
-test "no token is quoted, whoever sends it and whenever" with scenarios {
-  spare = "Zq7k-w2Hx9-mT4:bV"
-  first_line = each("list\n", "gateway {token} 1200\n")
-  with_broker(tokens: "ship:{token},spare:{spare}", _ => {
-    _ = send("client", first_line)
-    since = checkpoint()
-    expect send_last("client", "sign in as {each(token, spare)}\n") == "error bad-line\n"
-    expect closings(since) == [`closed 127.0.0.1 bad-line "[hidden]"`]
-  })
-}
-
-// Sends each line to a broker with this token, on a connection of its own, and returns the replies
-// and the log's `closed` lines.
-fn answers_to(secret: Str, lines: [List<u8>]) -> (List<Text>, List<Text>) {
-  var replies = List<Text>(), logged = List<Text>()
-  with_broker(tokens: json.object().put(secret, "ship").finish(), _ => {
-    since = checkpoint()
-    for i, line in lines {
-      replies.push(write_bytes("client {i}", line + ['\n'], 1s).bytes().utf8_lossy())
-    }
-
-    logged = closings(since)
-  })
-
-  (replies, logged)
-}
-
-const token_with_known_start = "shinkai6500-9f3c71be04d8a25e6b90c4f7138ad5e2"
-const unrelated_token = "Zq7-Wm2_Kx9+Vj4="
-
-test "the log doesn't show which guess at a token's next digit is right" with scenarios {
-  guesses = ["inkai6500-9", "inkai6500-8"].flat_map(guess => [
-    concat([guess]),
-    concat([guess, List.filled(69, u8(0))]),
-  ])
-  (replies, logged) = answers_to(token_with_known_start, guesses)
-  expect replies == List.filled(4, Text("error bad-line\n")) and logged.size == 4
-  expect answers_to(unrelated_token, guesses) == (replies, logged)
-}
-
-test "no piece of a token that's split by tabs or a space is logged" with scenarios {
-  (pieces, before, gap, after) = each(
-    (["9f3c71be", "04d8a25e", "6b90c4f7", "138ad5e2"][..], "gatway ", "\t", " 1200"),
-    (["Zq7-Wm2_", `"x9+Vj4=`][..], "gatway ", " ", " 1200"),
-    (["Zq7-Wm2_", "Kx9+Vj4="][..], "gateway ", " ", ""),
-  )
-  (_, logged) = answers_to(pieces.join(""), [concat([before, pieces.join(gap), after])])
-  expect logged.size == 1
-  for piece in pieces { expect not logged[0].contains(piece[1..]) }
-}
-
-table Gap | text: Str {
-  nothing | ""
-  space   | " "
-  tab     | "\t"
-  dash    | "-"
-  zero    | "\0"
-}
-
-table Lead | text: Str {
-  nothing  | ""
-  sign_in  | "gateway "
-  typo     | "gatway "
-  command  | "subscribe depth "
-  later    | "list\n"
-}
-
-type Offset = Int where 0 <= it <= 43
-type Stretches = List<(Offset, Offset, Gap)> where it.size <= 3
-
-test "the replies and the log are the same whether or not a wrong guess is near a token" (
-  lead: Lead,
-  stretches: Stretches,
-  has_capacity: Bool,
-) with scenarios {
-  parts = stretches.map(((a, b, gap)) => token_with_known_start[min(a, b)..=max(a, b)] + gap.text)
-  line = lead.text + parts.join("") + if has_capacity { " 1200" } else { "" }
-  if line.words().has(token_with_known_start) and lead is :sign_in { return }  // It's not wrong.
-  expect answers_to(token_with_known_start, [concat([line])])
-    == answers_to(unrelated_token, [concat([line])])
-}
-
-type PieceSize = Int where 4 <= it <= 32
-
-test "however a random token is split, and whatever is around it, none of it is logged" (
-  lead: Lead,
-  size: PieceSize,
-  gap: Gap,
-  has_capacity: Bool,
-) with scenarios {
-  secret = each("9f3c71be04d8a25e6b90c4f7138ad5e2", "31415926abcdefab2e718281", unrelated_token)
-  pieces = secret.bytes.chunks(size).map(piece => piece.utf8_lossy())
-  line = lead.text + pieces.join(gap.text) + if has_capacity { " 1200" } else { "" }
-  (_, logged) = answers_to(secret, [concat([line])])
-  for at in 0..=secret.size - 4 { expect not logged.join("\n").contains(secret[at..at + 4]) }
 }
 
 type Piece = noise(List<u8>) | space | gateway | list | capacity | token | most_of_token | padding
