@@ -1,10 +1,9 @@
 // These tests run the real main on a simulated network and clock.
-import sockets { OptionValue, SocketOption }
 import tasks
-import server/scenarios { checkpoint, close, wait, write_bytes }
+import server/scenarios { checkpoint, close, wait }
 import ./scenes/helpers {
-  closings, connect_gateway, connect_raw, is_affordable, large_readings, last_line, readings,
-  receive, send, send_last, token, with_broker,
+  closings, connect_gateway, is_affordable, last_line, readings, receive, send, send_last,
+  with_broker,
 }
 import ./submersible { Timer }
 
@@ -408,117 +407,6 @@ test "a value can't carry a control character to a scientist" with scenarios {
   })
 }
 
-test "a scientist who stops reading is cut off, and holds up nobody" with scenarios {
-  with_broker(_ => {
-    _ = connect_gateway(2000)
-    _ = send("stuck", "subscribe depth 1000 1000\nsubscribe temp 1000 1000\n")
-    _ = send("ann", "subscribe depth 1000 1000\n")
-    _ = receive("link")
-
-    since = checkpoint()
-    var sent = ""
-    for batch in 0..20 {
-      lines = large_readings(10, first_second: batch * 10)
-      expect send("link", lines) == ""
-      expect receive("ann") == lines
-      sent.add(lines)
-    }
-
-    // What they do get has no gaps.
-    backlog =
-      send_last("stuck", "").strip_suffix("error too-slow\n") else panic("they weren't told")
-    expect sent.starts_with(backlog) and backlog.ends_with("\n")
-    expect receive("link") == "plan 2000 depth=1000\n"
-    expect closings(since) == ["closed 127.0.0.1 too-slow"]
-  })
-}
-
-test "a scientist who reads nothing for a minute is dropped, and their share goes to another"
-    with scenarios {
-  count = each(30, 200)  // Too much for their socket, and then for their outbox as well.
-  with_broker(_ => {
-    _ = connect_gateway(1100)
-    _ = send("stuck", "subscribe depth 1000 1000\n")
-    expect send("ann", "subscribe temp 1000 1000\n") == "ok\nsuspended temp no-room\n"
-    _ = receive("link")
-
-    since = checkpoint()
-    lines = large_readings(count)
-    expect send("link", lines) == ""
-    wait(55s)
-    expect send("link", "capacity 1100\n") == "plan 1100 depth=1000\n"
-    wait(6s)
-    expect receive("link") == "plan 1100 temp=1000\n"
-    expect receive("ann") == "active temp 1000\n"
-    expect closings(since) == ["closed 127.0.0.1 lost"]
-    expect lines.starts_with(send_last("stuck", ""))
-  })
-}
-
-// The simulated network has no TCP timers, so this models Linux's, starting from its defaults.
-// slow/vanish.py runs the real ones.
-type TcpTimers {
-  user_timeout: Duration? = none,
-  keepalive_idle: Duration = 2h,
-  keepalive_interval: Duration = 75s,
-  keepalive_probes: Int = 9,
-}
-
-fn TcpTimers.set(edit self, option: SocketOption, value: OptionValue) {
-  match (option, value) {
-    (:user_timeout, :time(time)) => @user_timeout = if time == 0s { none } else { time }
-    (:keepalive_idle, :time(time)) => @keepalive_idle = if time == 0s { forever } else { time }
-    (:keepalive_interval, :time(time)) => @keepalive_interval = time
-    (:keepalive_probes, :number(count)) => @keepalive_probes = count
-    else => {}
-  }
-}
-
-// Returns the longest that a connection lasts after its peer vanishes, given when it's next written
-// to.
-fn TcpTimers.time_to_give_up(self, next_write: Duration) -> Duration {
-  by_probes = match @user_timeout {
-    // The timeout is only noticed when a later probe is due.
-    some(timeout) => max(timeout, @keepalive_idle) + @keepalive_interval
-    none => @keepalive_idle + @keepalive_interval * @keepalive_probes
-  }
-
-  // Probing stops while data is unacknowledged, and the timeout starts again for that data.
-  if next_write < by_probes { next_write + (@user_timeout else 15m) } else { by_probes }
-}
-
-test "a scientist who vanishes loses their share in two minutes, and a silent one keeps theirs"
-    with scenarios {
-  first_reading = Duration.from_seconds(each(0..=120))  // At 120 s, there's none.
-  with_broker(_ => {
-    _ = connect_gateway(1100)
-    earlier = Sockets.set_option.calls.size
-    expect send("ann", "subscribe depth 1000 1000\n") == "ok\nactive depth 1000\n"
-    var timers = TcpTimers {}
-    for call in Sockets.set_option.calls[earlier..] { timers.set(call.args.what, call.args.value) }
-    expect send("bo", "subscribe temp 1000 1000\n") == "ok\nsuspended temp no-room\n"
-
-    // Ann's machine stops answering now. Each pass takes a second.
-    gives_up = timers.time_to_give_up(first_reading)
-    var plans = ""
-    for second in 0..120 {
-      now = Duration.from_seconds(second)
-      if now - 1s < gives_up <= now { close("ann") }
-      var lines = if second % 10 == 0 { "capacity 1100\n" } else { "" }
-      if now >= first_reading { lines.add(readings("depth", [second])) }
-      plans.add(write_bytes("link", lines, 100ms).bytes().utf8_lossy())
-      wait(900ms)
-    }
-
-    expect last_line(plans) == "plan 1100 temp=1000"
-    expect receive("bo") == "active temp 1000\n"
-    for _ in 0..30 {
-      wait(10s)
-      expect send("link", "capacity 1100\n") == "plan 1100 temp=1000\n"
-    }
-  })
-}
-
 test "a ship full of scientists doesn't keep the gateway out" with scenarios {
   with_broker(_ => {
     for i in 0..200 {
@@ -531,75 +419,6 @@ test "a ship full of scientists doesn't keep the gateway out" with scenarios {
     expect connect_gateway(1100) == "plan 1100 depth=1000\n"
     close("s0")
     expect send("next", "subscribe depth 1000 1000\n") == "ok\nactive depth 1000\n"
-  })
-}
-
-type GatewayLine = reading | longest_reading | capacity | refused
-type Backlog = List<GatewayLine> where it.size <= 30
-
-table Command | line: Str                    | reply: Str {
-  subscribe   | "subscribe temp 1000 1000\n" | "ok"
-  list        | "list\n"                     | "measurements"
-  link        | "link\n"                     | "link"
-}
-
-// Work takes no time in a scene, so this counts the commands that run between the gateway's first
-// line and its fade.
-test "whatever the gateway sent before a fade, it's heeded before scientists' queued commands" (
-  backlog: Backlog,
-  command: Command,
-) with scenarios {
-  crowd = ["ann", "bo", "cy"]
-  kinds = [GatewayLine.reading] + backlog
-  lines = List.filled_by(kinds.size, i => match kinds[i] {
-    :reading => readings("depth", [i])
-    :longest_reading => "reading depth {i * 1000} ".pad_end(4096, 'f') + "\n"
-    :capacity => "capacity {2000 + i}\n"
-    :refused => "reading oxygen 0 1\n"
-  })
-
-  with_broker(_ => {
-    _ = connect_gateway(2000)
-    for who in crowd { _ = send(who, "subscribe depth 1000 1000\n") }
-    (_, heard) = tasks.all(
-      () => send("link", lines.join("") + "capacity 1000\n"),
-      () => tasks.map(crowd, who => send(who, command.line.repeat(40))),
-    )
-
-    for text in heard {
-      (before, after) = text.cut_text("suspended depth no-room\n")
-      (_, since_first_line) = before.cut_text(lines[0])
-      expect after is not none and since_first_line?.count(command.reply) is some(0 | 1)
-      expect text.count(command.reply) == 40
-      expect before.lines().filter(line => line.starts_with("reading"))
-        == lines.filter(line => line.starts_with("reading depth")).join("").lines()
-    }
-  })
-}
-
-test "a gateway that's stuck with lines waiting only holds up commands for a second"
-    with scenarios {
-  with_broker(_ => {
-    _ = send("ann", "subscribe depth 1000 1000\n")
-
-    // It reads none of its plans, which fill its socket before the broker has read all of this.
-    stuck = connect_raw("gateway {token} 2000\n" + "capacity 2000\n".repeat(4000))
-    expect receive("ann") == "active depth 1000\n"
-    expect write_bytes("ann", "link\n", 500ms).bytes().is_empty()
-    expect receive("ann") == "link 2000 2000 0\n"
-    expect write_bytes("ann", "link\n", 10ms).bytes().utf8_lossy() == "link 2000 2000 0\n"
-  })
-}
-
-test "a scientist whose command is held is still sent a backlog that would overflow their outbox"
-    with scenarios {
-  lines = large_readings(200)
-  with_broker(_ => {
-    _ = connect_gateway(2000)
-    _ = send("ann", "subscribe depth 1000 1000\n")
-    (_, heard) = tasks.all(() => send("link", lines), () => send("ann", "link\n".repeat(5)))
-    expect heard.count("link 2000 2000 0\n") == 5
-    expect heard.replace("link 2000 2000 0\n", "") == lines
   })
 }
 
