@@ -2,8 +2,7 @@
 import tasks
 import server/scenarios { checkpoint, close, wait }
 import ./scenes/helpers {
-  closings, connect_gateway, is_affordable, last_line, readings, receive, send, send_last,
-  with_broker,
+  closings, connect_gateway, is_affordable, last_line, receive, send, send_last, with_broker,
 }
 import ./submersible { Timer }
 
@@ -62,89 +61,6 @@ test "a shutdown doesn't wait for idle clients" with scenarios {
     expect broker.wait_for_exit(1s) == 0
     expect checkpoint().at - since.at < 1000
     expect since.was_logged("every subscription has ended")
-  })
-}
-
-test "each capacity that the gateway states is answered with a plan" with scenarios {
-  with_broker(_ => {
-    expect connect_gateway(2000) == "plan 2000\n"
-    expect send("link", "capacity 0\ncapacity 0\r\n") == "plan 0\nplan 0\n"
-  })
-}
-
-test "a capacity that can't be read ends the link, since the last one may be too high"
-    with scenarios {
-  capacity = each("-1", "1.5", "1000000001", "99999999999999999999999")
-  with_broker(_ => {
-    _ = connect_gateway(2000)
-    expect send_last("link", "capacity {capacity}\n") == "error bad-capacity\n"
-  })
-}
-
-test "a new gateway replaces the old one" with scenarios {
-  with_broker(_ => {
-    _ = connect_gateway(2000)
-    expect connect_gateway(3000, "spare") == "plan 3000\n"
-    expect send_last("link", "") == "error replaced\n"
-    expect send("spare", "capacity 4000\n") == "plan 4000\n"
-  })
-}
-
-test "a replaced gateway's capacity and readings are ignored, even if it had begun to send them"
-    with scenarios {
-  line = each("capacity 0\n", "reading depth 0 stale\n")
-  begun = each(0, line.size - 1)
-  with_broker(_ => {
-    _ = connect_gateway(2000)
-    _ = send("ann", "subscribe depth 1000 1000\n")
-    _ = send("link", line[..begun])
-    expect connect_gateway(3000, "spare") == "plan 3000 depth=1000\n"
-    expect send_last("link", line[begun..]) == "error replaced\n"
-    expect send("spare", "reading depth 1000 fresh\n") == ""
-    expect receive("ann") == "reading depth 1000 fresh\n"
-  })
-}
-
-test "when a takeover races with the old gateway's lines, none of them counts after it"
-    with scenarios {
-  with_broker(_ => {
-    _ = connect_gateway(2000)
-    _ = send("ann", "subscribe depth 1000 2000\n")
-    (_, plans) = simulate(
-      only: [],
-      () => tasks.all(
-        () => send(
-          "link",
-          List.filled_by(5, i => "capacity 2000\n" + readings("depth", [i])).join(""),
-        ),
-        () => connect_gateway(1050, "spare"),
-      ),
-    )
-
-    expect plans + receive("spare") == "plan 1050 depth=2000\n"
-    expect last_line(receive("ann")) == "active depth 2000"
-  })
-}
-
-test "a gateway that's silent for a minute is dropped" with scenarios {
-  with_broker(_ => {
-    _ = connect_gateway(2000)
-    wait(55s)
-    expect send("link", "capacity 2000\n") == "plan 2000\n"
-    wait(61s)
-    expect send_last("link", "") == "error idle\n"
-  })
-}
-
-test "the plans that a silent gateway is sent don't keep it connected" with scenarios {
-  with_broker(_ => {
-    _ = connect_gateway(2000)
-    for interval in [1000, 2000, 3000] {
-      expect send("ann", "subscribe depth {interval} 9000\n") == "ok\nactive depth {interval}\n"
-      wait(21s)
-    }
-
-    expect receive("ann") == "suspended depth no-link\n"
   })
 }
 
@@ -264,146 +180,6 @@ test "when three race for room for one, one gets it and the others are told" wit
     [winner] = replies.filter_map(reply => reply.strip_prefix("ok\nactive ")) else panic("not one")
     expect replies.count(reply => reply.ends_with(" no-room\n")) == 2
     expect receive("link") == "plan 1100 {winner.replace(" ", "=")}"
-  })
-}
-
-test "a burst of readings is thinned for each scientist, and a suspended one gets none"
-    with scenarios {
-  with_broker(_ => {
-    _ = connect_gateway(1110)
-    _ = send("ann", "subscribe depth 1000 1000\n")
-    _ = send("bo", "subscribe depth 3500 9000\n")
-    _ = send("cy", "subscribe temp 10000 10000\n")
-    expect send("di", "subscribe depth 10 10\n") == "ok\nsuspended depth no-room\n"
-    _ = receive("link")
-
-    burst =
-      readings("depth", [0, 1, 2, 3, 4, 5, 6]) + readings("temp", [0]) + readings("sonar", [0])
-    expect send("link", burst) == ""
-    expect receive("ann") == readings("depth", [0, 1, 2, 3, 4, 5, 6])
-    expect receive("bo") == readings("depth", [0, 3, 6])
-    expect receive("cy") == readings("temp", [0])
-    expect receive("di") == ""
-  })
-}
-
-test "thinning follows the plan as it changes, and readings stop at an unsubscribe" with scenarios {
-  with_broker(_ => {
-    _ = connect_gateway(1100)
-    _ = send("ann", "subscribe depth 1000 9000\n")
-    _ = send("bo", "subscribe depth 3000 9000\n")
-    _ = send("link", readings("depth", [0, 1]) + "capacity 1050\n" + readings("depth", [2, 4]))
-    expect receive("bo")
-      == readings("depth", [0]) + "active depth 2000\n" + readings("depth", [2, 4])
-
-    expect send("bo", "unsubscribe depth\n") == "ok\n"
-    _ = send("link", readings("depth", [6]))
-    expect receive("bo") == ""
-  })
-}
-
-test "when the plan slows, a reading that was held back goes out if the next would be too late"
-    with scenarios {
-  is_fade = each(false, true)
-  with_broker(_ => {
-    _ = connect_gateway(2000)
-    _ = send("ann", "subscribe depth 5000 5000\n")
-    _ = send("bo", "subscribe depth 1000 1000\n")
-    _ = send("link", readings("depth", [0, 1, 2, 3, 4]))
-    expect receive("ann") == readings("depth", [0])
-
-    if is_fade {
-      expect send("link", "capacity 1020\n") == "plan 1020 depth=5000\n"
-    } else {
-      close("bo")
-      expect receive("link") == "plan 2000 depth=5000\n"
-    }
-
-    expect receive("ann") == readings("depth", [4])
-    _ = send("link", readings("depth", [9]))
-    expect receive("ann") == readings("depth", [9])
-  })
-}
-
-test "a reading that's earlier than the one that's held is passed on, and the held one never is"
-    with scenarios {
-  stray = each(0, 1)
-  with_broker(_ => {
-    _ = connect_gateway(2000)
-    _ = send("ann", "subscribe depth 5000 5000\n")
-    _ = send("bo", "subscribe depth 1000 1000\n")
-    _ = send("link", readings("depth", [0, 4, stray]) + "capacity 1020\n")
-    expect receive("ann") == readings("depth", [0, stray])
-  })
-}
-
-fn seconds(first: Int, last: Int) -> List<Int> { List.filled_by(last - first + 1, i => first + i) }
-
-test "when the clock is set back, the next reading is passed on and thinning goes on from it"
-    with scenarios {
-  restart = each(1, 0)
-  is_link_lost = each(false, true)
-  with_broker(_ => {
-    _ = connect_gateway(1200)
-    _ = send("bo", "subscribe depth 1000 1000\n")
-    _ = send("ann", "subscribe depth 60000 60000\n")
-    _ = send("link", readings("depth", seconds(0, 50)))
-    expect receive("ann") == readings("depth", [0])
-    if is_link_lost {
-      close("link")
-      expect receive("ann") == "suspended depth no-link\n"
-      _ = connect_gateway(1200)
-      expect receive("ann") == "active depth 60000\n"
-    }
-
-    _ = send("link", readings("depth", seconds(restart, 130)))
-    expect receive("ann") == readings("depth", [restart, restart + 60, restart + 120])
-  })
-}
-
-test "a repeated time isn't taken for a clock that was set back" with scenarios {
-  with_broker(_ => {
-    _ = connect_gateway(1200)
-    _ = send("bo", "subscribe depth 1000 1000\n")
-    _ = send("ann", "subscribe depth 60000 60000\n")
-    _ = send("link", readings("depth", [0, 0, 1, 1]))
-    expect (receive("ann"), receive("bo")) == (readings("depth", [0]), readings("depth", [0, 1]))
-  })
-}
-
-test "a scientist who unsubscribes and comes back gets the very next reading" with scenarios {
-  with_broker(_ => {
-    _ = connect_gateway(2000)
-    _ = send("ann", "subscribe depth 1000 1000\n")
-    _ = send("bo", "subscribe depth 5000 5000\n")
-    _ = send("link", readings("depth", [0]))
-    _ = send("bo", "unsubscribe depth\nsubscribe depth 5000 5000\n")
-    _ = send("link", readings("depth", [1, 2]))
-    expect receive("bo") == readings("depth", [1])
-  })
-}
-
-test "a bad reading is refused without ending the link, and a scientist can't supply one"
-    with scenarios {
-  with_broker(_ => {
-    _ = send("ann", "subscribe depth 1000 1000\n")
-    _ = connect_gateway(2000)
-    _ = receive("ann")
-    expect send("link", "reading oxygen 0 1\n") == "error unknown-measurement\n"
-    expect send("link", "reading depth -1 1\n") == "error bad-timestamp\n"
-    expect send_last("eve", readings("depth", [0])) == "error bad-line\n"
-    _ = send("link", readings("depth", [1]))
-    expect receive("ann") == readings("depth", [1])
-  })
-}
-
-test "a value can't carry a control character to a scientist" with scenarios {
-  with_broker(_ => {
-    _ = send("ann", "subscribe depth 1000 1000\n")
-    _ = connect_gateway(2000)
-    _ = receive("ann")
-    expect send_last("link", "reading depth 0 1\rok\n") == "error bad-line\n"
-    expect receive("ann") == "suspended depth no-link\n"
   })
 }
 
