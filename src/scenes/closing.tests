@@ -41,12 +41,18 @@ test "a quote leaves out the line's ending" {
   })
 }
 
-test "the log hides a long line, and has no quote for one that's too long" {
+test "the log hides a word of over 12 bytes, and has no quote for a line that's too long" {
+  (size, logged) = each(
+    (12, `bad-line "xxxxxxxxxxxx"`),
+    (13, `bad-line "[hidden]"`),
+    (4096, `bad-line "[hidden]"`),
+    (4097, "line-too-long"),
+    (5000, "line-too-long"),
+  )
   with_broker(_ => {
     since = checkpoint()
-    for size in [80, 81, 5000] { _ = send_last("s{size}", "x".repeat(size) + "\n") }
-    hidden = `closed 127.0.0.1 bad-line "[hidden]"`
-    expect since.log_lines() == [hidden, hidden, "closed 127.0.0.1 line-too-long"]
+    _ = send_last("ann", "x".repeat(size) + "\n")
+    expect since.log_lines() == ["closed 127.0.0.1 {logged}"]
   })
 }
 
@@ -86,7 +92,9 @@ test "whatever a client sends, a closing error gets one printable line with no t
     expect closings(since).map(line => line.words().list()[2])
       == if reply.is_closed() and code is some(sent) { [sent] } else { [] }
     for line in since.log_lines() { expect line.bytes.all(byte => 32 <= byte < 127) }
-    for at in 0..=token.size - 11 { expect not since.was_logged(token[at..at + 11]) }
+
+    // A plain word could be a run of the token's digits or of its letters, but can't span two runs.
+    for joint in ["9a", "f0"] { expect token.contains(joint) and not since.was_logged(joint) }
   })
 }
 

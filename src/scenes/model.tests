@@ -4,7 +4,7 @@ import server/scenarios { close, wait, write_bytes }
 import ../catalog
 import ../link { Percent }
 import ../planner
-import ./helpers { catalog_text, is_affordable, readings, send_last, token, with_broker }
+import ./helpers { catalog_text, is_affordable, send_last, token, with_broker }
 
 with scenarios
 

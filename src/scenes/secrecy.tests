@@ -109,9 +109,10 @@ const token_with_known_start = "shinkai6500-9f3c71be04d8a25e6b90c4f7138ad5e2"
 const unrelated_token = "Zq7-Wm2_Kx9+Vj4="
 
 test "the log doesn't show which guess at a token's next digit is right" {
-  guesses = ["inkai6500-9", "inkai6500-8"].flat_map(guess => [
+  known = token_with_known_start[each(0..=12)..12]
+  guesses = ["{known}9", "{known}8"].flat_map(guess => [
     concat([guess]),
-    concat([guess, List.filled(69, u8(0))]),
+    concat([guess, List.filled(100, u8(0))]),
   ])
   (replies, logged) = answers_to(token_with_known_start, guesses)
   expect replies == List.filled(4, Text("error bad-line\n")) and logged.size == 4
