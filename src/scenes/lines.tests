@@ -1,6 +1,6 @@
 // The lines of the protocol: their forms and sizes, which are refused, and how long one may take.
-import server/scenarios { wait }
-import ./helpers { connect_gateway, receive, send, send_last, with_broker }
+import server/scenarios { checkpoint, wait }
+import ./helpers { connect_gateway, receive, send, send_last, token, with_broker }
 
 with scenarios
 
@@ -44,6 +44,34 @@ test "a refused command changes nothing, and the connection stays open" {
   })
 }
 
+test "the first mistake in a command is the one that's named, and it isn't logged" {
+  (who, line, code) = each(
+    ("ann", "subscribe oxygen 0 0 urgent", "unknown-measurement"),
+    ("ann", "subscribe Depth 1000 4000", "unknown-measurement"),
+    ("ann", "subscribe depth 0 0 urgent", "bad-interval"),
+    ("ann", "subscribe depth 1000 4000 HIGH", "bad-importance"),
+    ("link", "reading oxygen -1 x", "unknown-measurement"),
+  )
+  with_broker(_ => {
+    _ = connect_gateway(1200)
+    since = checkpoint()
+    expect send(who, line + "\n") == "error {code}\n"
+    expect send("ann", "link\n") == "link 1200 1200 0\n"
+    expect send("link", "capacity 1200\n") == "plan 1200\n"
+    expect since.log_lines() == []
+  })
+}
+
+test "spaces, tabs and leading zeros are allowed, and only a reading's value is passed on as given" {
+  with_broker(_ => {
+    _ = connect_gateway(1200)
+    expect send("ann", "  subscribe\tdepth  01000\t04000 \n") == "ok\nactive depth 1000\n"
+    expect send("link", "reading\tdepth  007   06490.20\n") == "plan 1200 depth=1000\n"
+    expect receive("ann") == "reading depth 7 06490.20\n"
+    expect send("link", "capacity 01050\n") == "plan 1050 depth=2000\n"
+  })
+}
+
 test "a client's line can have 4096 bytes before its ending, and no more" {
   ending = each("\n", "\r\n")
   with_broker(_ => {
@@ -73,6 +101,17 @@ test "the longest lines that the broker sends arrive whole, at the sizes in READ
     expect (listed.size, plan.size) == (39_012, 42_015)
     expect send("ann", "list\n") == listed + "\n"
     expect connect_gateway(1_000_000_000) == plan + "\n"
+  })
+}
+
+test "only a first line signs in, even after a blank one" {
+  with_broker(_ => {
+    _ = connect_gateway(1200)
+    since = checkpoint()
+    expect send_last("late", "\ngateway {token} 9000\n") == "error bad-line\n"
+    expect since.log_lines() == [`closed 127.0.0.1 bad-line "[hidden]"`]
+    expect receive("link") == ""
+    expect send("ann", "link\n") == "link 1200 1200 0\n"
   })
 }
 

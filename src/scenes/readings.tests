@@ -104,6 +104,33 @@ test "a repeated time isn't taken for a clock that was set back" {
   })
 }
 
+test "a suspension drops a held reading" {
+  with_broker(_ => {
+    _ = connect_gateway(1200)
+    _ = send("bo", "subscribe depth 1000 1000\n")
+    _ = send("ann", "subscribe depth 5000 5000\n")
+    _ = send("link", readings("depth", [0, 4]))
+    expect receive("ann") == readings("depth", [0])
+    expect send("link", "capacity 1000\n") == "plan 1000\n"
+    expect send("link", "capacity 1200\n") == "plan 1200 depth=1000\n"
+    expect send("link", "capacity 1020\n") == "plan 1020 depth=5000\n"
+    expect receive("ann") == "suspended depth no-room\nactive depth 5000\n"
+  })
+}
+
+test "subscribing again doesn't restart thinning" {
+  with_broker(_ => {
+    _ = connect_gateway(1200)
+    _ = send("bo", "subscribe depth 1000 1000\n")
+    _ = send("ann", "subscribe depth 5000 5000\n")
+    _ = send("link", readings("depth", [0, 1]))
+    expect receive("ann") == readings("depth", [0])
+    expect send("ann", "subscribe depth 3000 3000\n") == "ok\nactive depth 3000\n"
+    _ = send("link", readings("depth", seconds(2, 6)))
+    expect receive("ann") == readings("depth", [3, 6])
+  })
+}
+
 test "a scientist who unsubscribes and comes back gets the very next reading" {
   with_broker(_ => {
     _ = connect_gateway(2000)
@@ -126,6 +153,18 @@ test "a bad reading is refused without ending the link, and a scientist can't su
     expect send_last("eve", readings("depth", [0])) == "error bad-line\n"
     _ = send("link", readings("depth", [1]))
     expect receive("ann") == readings("depth", [1])
+  })
+}
+
+test "the largest time is passed on, and one more is refused" {
+  with_broker(_ => {
+    _ = connect_gateway(1200)
+    _ = send("ann", "subscribe depth 1000 4000\n")
+    _ = send("link", "reading depth 72057594037927936 x\n")
+    expect receive("ann") == "reading depth 72057594037927936 x\n"
+    expect send("link", "reading depth 72057594037927937 x\n") == "error bad-timestamp\n"
+    expect send("link", "capacity 1200\n") == "plan 1200 depth=1000\n"
+    expect receive("ann") == ""
   })
 }
 
