@@ -15,7 +15,7 @@ pub fn log(address: Addr?, refusal: Refusal, line: [u8]) {
 fn describe(address: Addr?, refusal: Refusal, line: [u8]) -> Text {
   who = address.map(known => "{known}") else "unknown"
   start = "closed {who} {refusal.code()}"
-  if refusal.blames_line { "{start} {quote(line)}" } else { start }
+  if refusal.effect is :closes_with_quote { "{start} {quote(line)}" } else { start }
 }
 
 spec fn is_printable(text: Str) -> Bool {

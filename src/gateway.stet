@@ -5,6 +5,7 @@ import server/auth_throttle
 import server/listener
 import server/rate
 import ./broker { GatewayId, Shared }
+import ./command
 import ./gateway_tokens { Tokens }
 import ./priority { Priority }
 import ./protocol { Refusal }
@@ -76,13 +77,10 @@ pub fn serve(
 }
 
 fn run(edit connection: listener.Connection, id: GatewayId, words: [Text]) {
-  shared_state.change(Shared, (state, tx) => {
+  command.run(edit connection, (state, tx) => {
     match protocol.parse_gateway_command(words, state.schedule.catalog.value) {
       :capacity(capacity) => state.set_capacity(edit tx, id, capacity)
       :reading(reading) => state.fan_out(edit tx, id, reading)
     }
-  }) catch refusal {
-    if refusal.is_final { fail refusal }
-    connection.send(protocol.error_line(refusal))
-  }
+  })
 }

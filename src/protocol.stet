@@ -9,26 +9,29 @@ import ./thinning { Timestamp }
 // The longest line that a client may send, without its ending. The broker's own can be longer.
 pub const max_line_size = 4096
 
-// A final refusal closes the connection. A line that isn't a command is one, since the client may
-// be speaking some other protocol. One that blames a line is about the last that was read whole.
-// `lost` is only logged, since there's no way to send it.
-pub table Refusal        | is_final: Bool | blames_line: Bool {
-  unknown_measurement    | false          | true
-  bad_interval           | false          | true
-  bad_importance         | false          | true
-  bad_timestamp          | false          | true
-  not_subscribed         | false          | true
-  too_many_subscriptions | false          | true
-  bad_line               | true           | true
-  line_too_long          | true           | false
-  bad_token              | true           | true
-  try_later              | true           | true
-  bad_capacity           | true           | true
-  replaced               | true           | false
-  full                   | true           | false
-  idle                   | true           | false
-  too_slow               | true           | false
-  lost                   | true           | false
+// What a refusal does to the connection. Only one that closes it is logged, and `closes_with_quote`
+// also has the log quote the last line that was read whole.
+pub type Effect = stays_open | closes | closes_with_quote
+
+// Each error that a client can be sent. A line that isn't a command closes the connection, since
+// the client may be speaking some other protocol.
+pub table Refusal        | effect: Effect {
+  unknown_measurement    | :stays_open
+  bad_interval           | :stays_open
+  bad_importance         | :stays_open
+  bad_timestamp          | :stays_open
+  not_subscribed         | :stays_open
+  too_many_subscriptions | :stays_open
+  bad_line               | :closes_with_quote
+  bad_token              | :closes_with_quote
+  try_later              | :closes_with_quote
+  bad_capacity           | :closes_with_quote
+  line_too_long          | :closes
+  replaced               | :closes
+  full                   | :closes
+  idle                   | :closes
+  too_slow               | :closes
+  lost                   | :closes
 }
 
 pub fn Refusal.code(self) -> Text { @name.replace("_", "-") }

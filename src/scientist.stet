@@ -5,6 +5,7 @@ import sockets { OptionValue, SocketOption }
 import tasks
 import server/listener
 import ./broker { Shared }
+import ./command
 import ./priority { Priority }
 import ./protocol { Refusal }
 import ./schedule { ScientistId }
@@ -80,15 +81,12 @@ fn drop_if_unreachable(socket: net.Conn) {
 fn run(edit connection: listener.Connection, id: ScientistId, words: [Text]) {
   if words.is_empty() { return }
   give_way_to_gateway(edit connection, id)
-  shared_state.change(Shared, (state, tx) => {
+  command.run(edit connection, (state, tx) => {
     match protocol.parse_scientist_command(words, state.schedule.catalog.value) {
       :list => state.list(edit tx, id)
       :link => state.describe_link(edit tx, id, Clock.monotonic())
       :subscribe(request) => state.subscribe(edit tx, id, request)
       :unsubscribe(measurement) => state.unsubscribe(edit tx, id, measurement)
     }
-  }) catch refusal {
-    if refusal.is_final { fail refusal }
-    connection.send(protocol.error_line(refusal))
-  }
+  })
 }
