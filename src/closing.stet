@@ -1,21 +1,77 @@
-// The line that's logged when a connection is closed with an error.
+// The end of a connection: what its client is told, and the one line that the log gets.
+//
+// - A client who's refused for good is logged, and then sent the error.
+// - A scientist whose connection breaks is logged as lost, since there's no way to tell them.
+// - A client who hangs up isn't logged, and nor is each one that a shutdown cuts off.
 import addr { Addr }
+import net
 import system
+import server/listener
 import ./protocol { Refusal }
 
 const max_words = 5
 const max_word_size = 12  // Room for a mistyped `unsubscribe`, but not for a token.
 const hidden = `"[hidden]"`
 
-// `line` is the last that the client sent, which is only quoted if the refusal blames it.
-pub fn log(address: Addr?, refusal: Refusal, line: [u8]) {
-  Log.line(system.unquoted_line(describe(address, refusal, line)))
+pub type Cause = refused(Refusal) | lost
+
+// What the log may need to say about a client. Each line is read into `last_line`, so that the log
+// can quote the one that's refused.
+pub type Client { address: Addr?, pub last_line: List<u8> = [] }
+
+// Call this early, since the address can't be found once the client has reset the connection.
+pub fn Client.new(socket: net.Conn) -> Client {
+  Client { address: Sockets.peer_address(socket)?.endpoint()?.address }
 }
 
-fn describe(address: Addr?, refusal: Refusal, line: [u8]) -> Text {
-  who = address.map(known => "{known}") else "unknown"
-  start = "closed {who} {refusal.code()}"
-  if refusal.effect is :closes_with_quote { "{start} {quote(line)}" } else { start }
+// The log comes first, since the client may have gone.
+pub fn Client.dismiss<E>(self, refusal: Refusal, send: fn(Str) fails E) {
+  @log(:refused(refusal))
+  send(protocol.error_line(refusal))
+}
+
+// Call this when a scientist's connection has broken.
+pub fn Client.log_if_lost(self, socket: net.Conn) {
+  if not has_hung_up(socket) { @log(:lost) }
+}
+
+// The listener calls this whenever a connection ends, unless its handler returned normally. It
+// covers the refusals that the listener finds by itself.
+pub fn send_goodbye(socket: net.Conn, reason: listener.EndReason) {
+  refusal: Refusal = match reason {
+    :full => :full
+    :idle => :idle
+    :too_long => :line_too_long
+    :draining | :stopped(_) | :closed | :aborted => return
+  }
+
+  Client(socket).dismiss(refusal, error => { _ = Net.write(socket, error) })
+}
+
+// A write to a client who has hung up breaks the connection, just as a reset or a timeout does. But
+// what they sent then still has a proper end.
+fn has_hung_up(socket: net.Conn) -> Bool {
+  if Net.peek(socket) is not :broken { return false }
+  loop {
+    var unread = List<u8>()
+    match Net.read_some(socket, edit unread, 64 << 10) {
+      :closed => return true
+      :broken | :ok(0) => return false
+      :ok(_) => {}
+    }
+  }
+}
+
+fn Client.log(self, cause: Cause) { Log.line(system.unquoted_line(@describe(cause))) }
+
+fn Client.describe(self, cause: Cause) -> Text {
+  who = @address.map(known => "{known}") else "unknown"
+  match cause {
+    :refused(refusal) if refusal.effect is :closes_with_quote =>
+      "closed {who} {refusal.code()} {quote(@last_line)}"
+    :refused(refusal) => "closed {who} {refusal.code()}"
+    :lost => "closed {who} lost"
+  }
 }
 
 spec fn is_printable(text: Str) -> Bool {

@@ -1,7 +1,12 @@
-expect describe(:v4(0x0a00_0007), :too_slow, "list") == "closed 10.0.0.7 too-slow"
-expect describe(:v6(0xfd00 << 48, 7), :idle, "list") == "closed fd00::7 idle"
-expect describe(none, :full, "list") == "closed unknown full"
-expect describe(none, :bad_line, "list") == `closed unknown bad-line "list"`
+fn logged(address: Addr?, cause: Cause) -> Text {
+  Client { address, last_line: concat(["list"]) }.describe(cause)
+}
+
+expect logged(:v4(0x0a00_0007), :refused(:too_slow)) == "closed 10.0.0.7 too-slow"
+expect logged(:v6(0xfd00 << 48, 7), :refused(:idle)) == "closed fd00::7 idle"
+expect logged(none, :refused(:full)) == "closed unknown full"
+expect logged(none, :refused(:bad_line)) == `closed unknown bad-line "list"`
+expect logged(none, :lost) == "closed unknown lost"
 
 test "a line of up to five plain words is quoted as it was sent" {
   line = each("", " list ", "unsubscribee depth", "subscibe depth 1000 4000 high", "0123456789.5")

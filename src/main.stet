@@ -10,6 +10,7 @@ import server/config
 import server/listener
 import ./broker { Shared }
 import ./catalog
+import ./closing
 import ./gateway
 import ./gateway_tokens
 import ./link { Damping, Percent }
@@ -57,7 +58,7 @@ pub fn main() {
       talk.options,
       port => Console.line("listening on {options.listen.line_with_port(port)}"),
       connection => talk.handle_connection(edit connection, tokens),
-      talk.send_goodbye,
+      closing.send_goodbye,
       background: settling.keep_time,
     )
     if not has_listened { tasks.quit(1) }

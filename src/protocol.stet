@@ -31,7 +31,6 @@ pub table Refusal        | effect: Effect {
   full                   | :closes
   idle                   | :closes
   too_slow               | :closes
-  lost                   | :closes
 }
 
 pub fn Refusal.code(self) -> Text { @name.replace("_", "-") }
