@@ -9,7 +9,7 @@ import ./plan { BitsPerSecond, Plan }
 import ./planner { Request }
 import ./protocol { Reading, Refusal }
 import ./schedule { Notice, Schedule, ScientistId, Subscription }
-import ./thinning { History, Timestamp }
+import ./thinning { Feed, Thinner }
 
 const max_scientists = 200
 const max_subscriptions_each = 100
@@ -27,16 +27,7 @@ pub type GatewayId = distinct Int
 // The gateway has no queue of plans. It's only ever sent the current one.
 data Gateway { id: GatewayId, is_plan_due: Bool = true }
 
-data Scientist { outbox: Outbox = Outbox(), feeds: Map<MeasurementId, Feed> = Map() }
-
-// One scientist's readings of one measurement, and the latest of them if thinning is holding it
-// back. A suspension drops that reading, but not its time.
-data Feed { history: History, held: ReadingLine? = none }
-data ReadingLine { taken: Timestamp, text: Frozen<Text> }
-
-fn Feed.holding(self, line: ReadingLine) -> Feed {
-  Feed { history: History { ..@history, latest: line.taken }, held: line }
-}
+data Scientist { outbox: Outbox = Outbox(), thinner: Thinner = Thinner() }
 
 fn Scientist.visit_tables(edit self, edit visitor: Visitor) { @outbox.visit_tables(edit visitor) }
 
@@ -104,7 +95,7 @@ pub fn Broker.unsubscribe(edit self, edit tx: Tx, id: ScientistId, measurement: 
   if @schedule.find(id, measurement) is none { fail Refusal.not_subscribed }
   @tell(edit tx, id, Frozen.of("ok\n"))
   @reschedule(edit tx, schedule => schedule.unsubscribe(id, measurement))
-  @scientists.at_to_edit(id).feeds.swap_remove(measurement)
+  @scientists.at_to_edit(id).thinner.forget(measurement)
 }
 
 // Returns what the scientist has yet to be sent, and whether they've fallen too far behind.
@@ -194,8 +185,7 @@ pub fn Broker.fan_out(edit self, edit tx: Tx, id: GatewayId, reading: Reading) {
   if not @is_gateway(id) { fail Refusal.replaced }
   schedule = copy @schedule
   planned = schedule.plan.interval(reading.measurement) else return
-  text = Frozen.of(protocol.reading_line(reading, schedule.catalog.value))
-  line = ReadingLine { taken: reading.taken, text }
+  line = Frozen.of(protocol.reading_line(reading, schedule.catalog.value))
   for at, each in schedule.subscriptions {
     // Nobody has two subscriptions to it, so nobody's last reading changes before their turn.
     invariant every later in schedule.subscriptions[at..] {
@@ -215,11 +205,8 @@ pub fn Broker.fan_out(edit self, edit tx: Tx, id: GatewayId, reading: Reading) {
       if later.request.measurement == reading.measurement { later.scientist != scientist }
     }
 
-    if @scientists.at(scientist).feeds.get(reading.measurement) is some(feed)
-        and not thinning.is_due(request, planned, feed.history, reading.taken) {
-      @set_feed(scientist, reading.measurement, feed.holding(line))
-    } else {
-      @pass_on(edit tx, scientist, reading.measurement, line)
+    if @scientists.at_to_edit(scientist).thinner.offer(request, planned, reading.taken, line) {
+      @tell(edit tx, scientist, line)
     }
   }
 }
@@ -228,22 +215,20 @@ pub fn Broker.fan_out(edit self, edit tx: Tx, id: GatewayId, reading: Reading) {
 spec fn Broker.is_owed(self, subscription: Subscription, reading: Reading) -> Bool {
   Subscription { scientist, request, .. } = subscription
   planned = @schedule.plan.slots[request.measurement].interval else return false
-  history = @feed(scientist, reading.measurement)?.history
   request.measurement == reading.measurement
     and planned <= request.slowest
-    and thinning.is_due(request, planned, history, reading.taken)
+    and thinning.is_due(request, planned, @feed(scientist, reading.measurement), reading.taken)
 }
 
-// A reading is held back on the promise that the next will come in time. If a slower plan breaks
-// that promise, the reading is passed on after all.
+// Asks thinning about each subscription that the plan still serves, but more slowly than before.
 fn Broker.release_held_readings(edit self, edit tx: Tx, earlier: Plan) {
   claim identical(self, Broker { ..old self, scientists: @scientists })
 
   // It's only ever the one that was held for that scientist, and the plan still serves them.
-  claim before Broker.pass_on(_, _, id, measurement, line) {
-    (old self).held_reading(id, measurement) == line and any each in (old @schedule).subscriptions {
+  claim before Broker.tell(_, _, id, line) {
+    any each in (old @schedule).subscriptions {
       each.scientist == id
-        and each.request.measurement == measurement
+        and (old self).held_reading(id, each.request.measurement) == line
         and each.request.is_served_by((old @schedule).plan)
     }
   }
@@ -261,40 +246,20 @@ fn Broker.release_held_readings(edit self, edit tx: Tx, earlier: Plan) {
     promised = earlier.interval(request.measurement) else continue
     if not (promised < planned <= request.slowest) { continue }
 
-    feed = @scientists.at(scientist).feeds.get(request.measurement) else continue
-    if feed.held is some(line)
-        and not thinning.can_wait(request, planned, feed.history.sent, line.taken) {
-      @pass_on(edit tx, scientist, request.measurement, line)
+    // Editing a scientist's row copies it, so that waits until there's something to release.
+    if @scientists.at(scientist).thinner.must_release(request, planned) {
+      line = @scientists.at_to_edit(scientist).thinner.release(request.measurement)
+      @tell(edit tx, scientist, line)
     }
   }
 }
 
-spec fn Broker.held_reading(self, id: ScientistId, measurement: MeasurementId) -> ReadingLine? {
+spec fn Broker.held_reading(self, id: ScientistId, measurement: MeasurementId) -> Frozen<Text>? {
   @feed(id, measurement)?.held
 }
 
-fn Broker.pass_on(
-  edit self,
-  edit tx: Tx,
-  id: ScientistId,
-  measurement: MeasurementId,
-  line: ReadingLine,
-) {
-  @set_feed(id, measurement, Feed { history: History { sent: line.taken, latest: line.taken } })
-  @tell(edit tx, id, line.text)
-}
-
 spec fn Broker.feed(self, id: ScientistId, measurement: MeasurementId) -> Feed? {
-  @scientists.get(id)?.feeds.get(measurement)
-}
-
-fn Broker.set_feed(edit self, id: ScientistId, measurement: MeasurementId, feed: Feed) {
-  claim every who: ScientistId, what: MeasurementId {
-    @feed(who, what)
-      == if who == id and what == measurement { feed } else { (old self).feed(who, what) }
-  }
-
-  @scientists.at_to_edit(id).feeds[measurement] = feed
+  @scientists.get(id)?.thinner.feeds.get(measurement)
 }
 
 // Returns the plan's line if the gateway hasn't had it yet.
@@ -338,9 +303,5 @@ fn Broker.reschedule(edit self, edit tx: Tx, change: fn(edit Schedule) -> List<N
 
 fn Scientist.notify(edit self, notice: Notice, catalog: Catalog) {
   @outbox.add_status(notice.measurement, notice.status, catalog)
-
-  // A held reading would be stale by the time the subscription resumes.
-  if notice.status is :suspended(_) and edit @feeds.get(notice.measurement) is some(feed) {
-    feed.held = none
-  }
+  if notice.status is :suspended(_) { @thinner.suspend(notice.measurement) }
 }
