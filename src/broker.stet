@@ -1,5 +1,5 @@
-// The state that all connections share: the schedule, and what each connection has yet to be sent.
-// Only a connection's own task writes to its socket, so a slow one delays nobody else.
+// The schedule, and what each connection has yet to be sent. Connections change these through the
+// Shared port. Only a connection's own task writes to its socket, so a slow one delays nobody else.
 import shared_state { SharedState, Table, Tx, Visitor }
 import tasks
 import ./catalog { Catalog, MeasurementId }

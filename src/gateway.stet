@@ -7,7 +7,7 @@ import server/rate
 import ./broker { GatewayId, Shared }
 import ./command
 import ./gateway_tokens { Tokens }
-import ./priority { Priority }
+import ./giving_way
 import ./protocol { Refusal }
 
 // Well under an outbox's size, so that a backlog of readings can't overflow one before its
@@ -22,7 +22,7 @@ unique type Session { id: GatewayId } cleanup disconnect(id)
 
 fn disconnect(id: GatewayId) {
   shared_state.change(Shared, (state, tx) => state.disconnect_gateway(edit tx, id))
-  Priority.end()
+  giving_way.note_gateway_gone()
 }
 
 // Serves a connection whose first line was `gateway TOKEN CAPACITY`. It leaves the last line that
@@ -66,7 +66,7 @@ pub fn serve(
       () => shared_state.read(Shared, state => state.has_gateway_news(session.id)),
     ) else continue
 
-    priority.note_backlog(connection)
+    giving_way.note_gateway_line(connection)
     run(edit connection, session.id, protocol.split(line))
     bytes_since_pause += line.size
     if bytes_since_pause >= bytes_between_pauses {

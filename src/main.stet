@@ -15,7 +15,6 @@ import ./gateway
 import ./gateway_tokens
 import ./link { Damping, Percent }
 import ./plan { BitsPerSecond }
-import ./priority { Hold, Priority }
 import ./protocol
 import ./schedule
 import ./settling
@@ -51,7 +50,7 @@ pub fn main() {
   }
 
   damping = Damping { wobble: options.wobble, settle: Duration.from_seconds(options.settle) }
-  with Shared = broker.new(measurements, options.crew_reserve, damping), Priority = Hold() {
+  with Shared = broker.new(measurements, options.crew_reserve, damping) {
     has_listened = listener.serve(
       options.listen.host,
       options.listen.port,

@@ -2,11 +2,10 @@
 import net
 import shared_state
 import sockets { OptionValue, SocketOption }
-import tasks
 import server/listener
 import ./broker { Shared }
 import ./command
-import ./priority { Priority }
+import ./giving_way
 import ./protocol { Refusal }
 import ./schedule { ScientistId }
 
@@ -48,18 +47,6 @@ fn send_news(edit connection: listener.Connection, id: ScientistId) {
   connection.mark_idle()
 }
 
-// Waits out the hold that's under way, but not a later one. The gateway's lines keep making news,
-// which has to go out meanwhile, or it could overflow the outbox. The last sleep lets everyone else
-// send theirs too, so that no suspension waits for our command.
-fn give_way_to_gateway(edit connection: listener.Connection, id: ScientistId) {
-  deadline = Priority.deadline(Clock.monotonic()) else return
-  loop {
-    is_over = Priority.deadline(Clock.monotonic()) != deadline
-    if has_news(id) { send_news(edit connection, id) }
-    if tasks.sleep(1ms) is not :woke or is_over { return }
-  }
-}
-
 // By default, TCP takes up to a quarter of an hour to give up on a machine that has vanished. The
 // probes are for a scientist who isn't being sent anything. A reading that's sent while they go
 // unanswered starts the timeout again, so two timeouts and a probe have to fit in two minutes.
@@ -80,7 +67,7 @@ fn drop_if_unreachable(socket: net.Conn) {
 
 fn run(edit connection: listener.Connection, id: ScientistId, words: [Text]) {
   if words.is_empty() { return }
-  give_way_to_gateway(edit connection, id)
+  giving_way.wait(() => if has_news(id) { send_news(edit connection, id) })
   command.run(edit connection, (state, tx) => {
     match protocol.parse_scientist_command(words, state.schedule.catalog.value) {
       :list => state.list(edit tx, id)

@@ -2,7 +2,8 @@
 import tasks
 import server/scenarios { write_bytes }
 import ./helpers {
-  connect_gateway, connect_raw, large_readings, readings, receive, send, token, with_broker,
+  connect_gateway, connect_raw, large_readings, readings, receive, send, send_last, token,
+  with_broker,
 }
 
 with scenarios
@@ -50,7 +51,7 @@ test "whatever the gateway sent before a fade, it's heeded before scientists' qu
   })
 }
 
-test "a gateway that's stuck with lines waiting only holds up commands for a second" {
+test "a gateway that's stuck with lines waiting only delays commands for a second" {
   with_broker(_ => {
     _ = send("ann", "subscribe depth 1000 1000\n")
 
@@ -63,7 +64,15 @@ test "a gateway that's stuck with lines waiting only holds up commands for a sec
   })
 }
 
-test "a scientist whose command is held is still sent a backlog that would overflow their outbox" {
+test "commands don't give way to a gateway that was closed with lines waiting" {
+  with_broker(_ => {
+    _ = connect_gateway(2000)
+    expect send_last("link", "capacity lots\ncapacity 2000\n") == "error bad-capacity\n"
+    expect write_bytes("ann", "link\n", 10ms).bytes().utf8_lossy() == "link down\n"
+  })
+}
+
+test "a scientist whose command is giving way is still sent a backlog that would overflow their outbox" {
   lines = large_readings(200)
   with_broker(_ => {
     _ = connect_gateway(2000)
