@@ -44,7 +44,8 @@ test "a settling that's due comes before a statement" {
   expect after_a_dip().restated(1240, at(4)).settled(at(8)).working == 1200
 }
 
-// A model from the ticket's words. It keeps every state that the link has been in, however briefly.
+// A model of the four ways in which README.md says that the working capacity moves. It keeps every
+// state that the link has been in, however briefly.
 data State { second: Int, stated: BitsPerSecond, working: Int }
 
 fn settle_model(edit past: List<State>, second: Int, settle: Int) {

@@ -79,7 +79,7 @@ fn admit(catalog: Catalog, budget: BitsPerSecond, requests: [Request]) -> Plan {
   claim result.budget == budget and is_priced_by(result, catalog)
 
   // A request is only left out if there's no room for it with everything at its slowest.
-  claim every request in requests { is_settled(request, result) }
+  claim every request in requests { is_served_or_has_no_room(request, result) }
   claim is_at_slowest(result, requests)
   claim every at in 0..requests.size { had_its_turn(result, requests, at) }
 
@@ -184,7 +184,7 @@ pub spec fn is_priced_by(plan: Plan, catalog: Catalog) -> Bool {
     and every id, slot in plan.slots { slot.bits == catalog.measurements[id].bits }
 }
 
-spec fn is_settled(request: Request, plan: Plan) -> Bool {
+spec fn is_served_or_has_no_room(request: Request, plan: Plan) -> Bool {
   request.is_served_by(plan) or plan.has_no_room(request.measurement, request.slowest)
 }
 

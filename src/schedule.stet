@@ -29,13 +29,12 @@ pub type Schedule {
   claim if @link is some(up) { up.damping == @damping }
   claim is_priced_by(@plan, @catalog.value)
   claim every each in @subscriptions {
-    each.request.measurement < @plan.slots.size and was_told_truth(each, @plan)
+    each.request.measurement < @plan.slots.size and was_told_truth(each, @plan, @link is not none)
   }
 
   // The plan is never out of date: it's the planner's answer for just these subscriptions.
   claim @plan
     == planner.build(@catalog.value, @plan.budget, @subscriptions.map(each => each.request))
-  claim every each in @subscriptions { was_told_details(each, @plan, @link is not none) }
   claim has_no_repeats(@subscriptions)
 
 pub fn Schedule.new(catalog: Catalog, crew_reserve: BitsPerSecond, damping: Damping) -> Schedule {
@@ -148,9 +147,7 @@ fn update_statuses(
   has_link: Bool,
 ) -> List<Notice> {
   claim is_update(old subscriptions, subscriptions, result)
-  claim every each in subscriptions {
-    was_told_truth(each, plan) and was_told_details(each, plan, has_link)
-  }
+  claim every each in subscriptions { was_told_truth(each, plan, has_link) }
 
   var notices = List<Notice>()
   for at in 0..subscriptions.size {
@@ -173,25 +170,18 @@ fn status_of(request: Request, plan: Plan, has_link: Bool) -> Status {
   :suspended(if has_link { :no_room } else { :no_link })
 }
 
-// A scientist was told that they're suspended exactly when the plan is too slow for them. Otherwise
-// they were told an interval that the plan can deliver and that they accept.
-spec fn was_told_truth(subscription: Subscription, plan: Plan) -> Bool {
-  slowest = subscription.request.slowest
-  planned = plan.slots[subscription.request.measurement].interval
-  match subscription.told {
-    some(:active(interval)) => planned is some(ms) and ms <= interval <= slowest
-    some(:suspended(_)) => if planned is some(ms) { ms > slowest }
-    none => false
-  }
-}
-
-// They were told the interval that thinning aims for, or the true reason for their suspension.
-spec fn was_told_details(subscription: Subscription, plan: Plan, has_link: Bool) -> Bool {
+// A scientist was told that they're suspended exactly when the plan is too slow for them, and the
+// true reason. Otherwise they were told the interval that thinning aims for, which the plan can
+// deliver and which they accept.
+spec fn was_told_truth(subscription: Subscription, plan: Plan, has_link: Bool) -> Bool {
   Subscription { request, told, .. } = subscription
+  planned = plan.slots[request.measurement].interval
   match told {
-    some(:active(interval)) => plan.slots[request.measurement].interval is some(planned)
-      and interval == thinning.delivery_interval(request, planned)
+    some(:active(interval)) => planned is some(ms)
+      and ms <= interval <= request.slowest
+      and interval == thinning.delivery_interval(request, ms)
     some(:suspended(shortage)) => (shortage is :no_room) == has_link
+      and if planned is some(ms) { ms > request.slowest }
     none => false
   }
 }
