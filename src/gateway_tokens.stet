@@ -1,6 +1,7 @@
 // The tokens that a gateway may sign in with, which are read from GATEWAY_TOKENS.
 import json
 import settings
+import system
 import server/config
 import ./plan { BitsPerSecond }
 import ./protocol
@@ -24,12 +25,12 @@ pub type Tokens { pub readonly hashed: config.Tokens, pub readonly safe_names: L
 
 // The library allows tokens that we don't, and only keeps their hashes. So we read the setting too.
 pub fn from_env() -> Tokens {
-  setting = settings.secret("GATEWAY_TOKENS") else fail refusal()
-  tokens = list_tokens(setting.expose()) else fail refusal()
-  if tokens.is_empty() or not tokens.all(token => is_allowed(token)) { fail refusal() }
+  setting = settings.secret("GATEWAY_TOKENS") else fail invalid_setting()
+  tokens = list_tokens(setting.expose()) else fail invalid_setting()
+  if tokens.is_empty() or not tokens.all(token => is_allowed(token)) { fail invalid_setting() }
 
   // The library's own message would suggest `{}`, and longer tokens.
-  hashed = config.tokens_from_env("GATEWAY_TOKENS") catch _ { fail refusal() }
+  hashed = config.tokens_from_env("GATEWAY_TOKENS") catch _ { fail invalid_setting() }
   safe_names = hashed.names().filter(name => not tokens.any(token => name.contains(token)))
   Tokens { hashed, safe_names }
 }
@@ -46,8 +47,9 @@ fn list_tokens(setting: Str) -> List<Text>? {
 }
 
 // It says nothing of what was given, since even a name may be a token in the wrong place.
-fn refusal() -> settings.Invalid {
-  var rule: LogLine = "it needs at least one token, and each has to be 16 to 4,077 bytes of "
+fn invalid_setting() -> settings.Invalid {
+  sizes = system.unquoted_line("{min_size} to {max_size.with_commas()}")
+  var rule: LogLine = "it needs at least one token, and each has to be {sizes} bytes of "
   rule.add("printable ASCII, with no spaces. Write name:token pairs separated by commas, or JSON ")
   rule.add("such as \{\"token\":\"name\"}, where a token can also have commas and double quotes. ")
   rule.add("No token can be repeated. A name is 1 to 255 bytes, with no control characters and no ")
