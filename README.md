@@ -284,7 +284,7 @@ Also only tested:
   gets its plan and its suspensions within 2 s, while everyone is subscribing and 90 readings a second
   arrive, and no reading is lost or reordered. It usually takes under half a second. The gateway's lines
   are handled in order, so a backlog ahead of the fade adds about a second for each 7,000 readings.
-  `stet test` has the fade come halfway through, and `slow/fade.sh tmp/main` has it come at the end.
+  `stet test` has the fade come halfway through, and `slow/late_fade.py tmp/main` has it come at the end.
 - That a scientist whose machine vanishes loses their share within two minutes, and a silent one
   keeps theirs. `stet test` checks that with a model of TCP's timers, which it gives the options that
   the broker set. To try the real timers, run `slow/vanish.py tmp/main` after `stet build`.

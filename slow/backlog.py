@@ -6,13 +6,14 @@ This needs Linux and real time. Run it after `stet build`: slow/backlog.py tmp/m
 """
 import itertools
 import socket
-import subprocess
 import sys
-import tempfile
 import threading
 import time
+from pathlib import Path
 
-TOKEN = "0123456789abcdef0123456789abcdef"
+sys.path.insert(0, str(Path(__file__).resolve().parent.parent / "test"))
+from harness import TOKEN, Broker
+
 README_PACE = 10_000  # In bytes a second.
 SECONDS = 100
 
@@ -45,13 +46,14 @@ class Scientist(threading.Thread):
             time.sleep(len(piece) / self.pace)
 
 
-def check(port, scientists, log):
-    gateway = socket.create_connection(("127.0.0.1", port), timeout=5)
+# Returns the scientists who were cut off.
+def check(broker, scientists):
+    gateway = broker.connect(timeout=5)
     plans = gateway.makefile()
     gateway.sendall(f"gateway {TOKEN} 100000\n".encode())
     plans.readline()
     for number, each in enumerate(scientists):
-        each.subscribe(port, number)
+        each.subscribe(broker.port, number)
         gateway.sendall(readings(each.name, range(each.backlog)))
 
     for second in range(SECONDS):
@@ -60,36 +62,23 @@ def check(port, scientists, log):
 
     gateway.sendall(b"capacity 100001\n")
     plan = next(line for line in plans if line.startswith("plan 100001"))
-    with open(log) as lines:
-        closings = [line.strip() for line in lines if line.startswith("closed")]
-
-    assert closings == [f"closed {s.address} lost" for s in scientists if s.name not in plan]
     for each in scientists:
         sent = readings(each.name, range(each.backlog + SECONDS))
         assert sent.startswith(each.received)
         if each.pace >= README_PACE:
             assert each.name in plan and each.received == sent, each.name
 
+    return [each for each in scientists if each.name not in plan]
+
 
 def main():
     # 7,200 readings are 208 KB, and 17,500 are just under 512 KB.
     ways = itertools.product([7200, 17_500], [512, 8192, 65_536], [None, 1460], [None, 150_000])
     scientists = [Scientist(290, 7200, 29), *(Scientist(README_PACE, *way) for way in ways)]
-    with tempfile.NamedTemporaryFile("w") as catalog, tempfile.NamedTemporaryFile("w") as log:
-        catalog.writelines(f"d{number:04} 100\n" for number in range(len(scientists)))
-        catalog.flush()
-        options = ["--listen", "127.0.0.1:0", "--catalog", catalog.name, "--crew-reserve", "1000"]
-        broker = subprocess.Popen(
-            [sys.argv[1], *options],
-            env={"GATEWAY_TOKENS": f"ship:{TOKEN}"},
-            stdout=subprocess.PIPE,
-            stderr=log,
-        )
-        try:
-            check(int(broker.stdout.readline().split(b":")[-1]), scientists, log.name)
-        finally:
-            broker.kill()
-            broker.wait()
+    with Broker([f"d{number:04}" for number in range(len(scientists))]) as broker:
+        lost = check(broker, scientists)
+
+    assert broker.closings == [f"closed {each.address} lost" for each in lost], broker.closings
 
 
 main()

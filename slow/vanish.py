@@ -5,15 +5,15 @@ logged once as lost. One who's only silent keeps theirs, and one who hangs up is
 This needs Linux and real time. Run it after `stet build`: slow/vanish.py tmp/main
 """
 import ctypes
-import os
 import socket
 import struct
-import subprocess
 import sys
-import tempfile
 import time
+from pathlib import Path
 
-TOKEN = "0123456789abcdef0123456789abcdef"
+sys.path.insert(0, str(Path(__file__).resolve().parent.parent / "test"))
+from harness import TOKEN, Broker
+
 SO_ATTACH_FILTER = 26
 BPF_RETURN = 6
 
@@ -22,8 +22,8 @@ FIRST_READINGS = {f"gone.late{second}": second for second in range(50, 66)}
 
 
 class Client:
-    def __init__(self, port):
-        self.socket = socket.create_connection(("127.0.0.1", port), timeout=5)
+    def __init__(self, broker):
+        self.socket = broker.connect(timeout=5)
         self.lines = self.socket.makefile()
 
     def send(self, line):
@@ -39,16 +39,14 @@ class Client:
         self.socket.setsockopt(socket.SOL_SOCKET, SO_ATTACH_FILTER, program)
 
 
-def check(broker, names):
-    port = int(broker.stdout.readline().split(b":")[-1])
-    gateway = Client(port)
+def check(broker, scientists):
+    gateway = Client(broker)
     gateway.send(f"gateway {TOKEN} 3000")
-    scientists = {name: Client(port) for name in names}
     for name, scientist in scientists.items():
         scientist.send(f"subscribe {name} 1000 1000")
         scientist.wait_for("active")
 
-    leaver = Client(port)
+    leaver = Client(broker)
     leaver.send("subscribe here.quiet 1000 1000")
     leaver.wait_for("active")
     leaver.socket.shutdown(socket.SHUT_RDWR)
@@ -72,28 +70,17 @@ def check(broker, names):
     plan = gateway.wait_for("plan 5000")
     assert plan == "plan 5000 here.busy=1000 here.quiet=1000", plan
 
-    broker.kill()  # Before our own sockets close, which would reset those with unread lines.
-    log = broker.communicate()[1].decode()
-    closings = [line for line in log.splitlines() if line.startswith("closed")]
-    assert closings == ["closed 127.0.0.1 lost" for name in names if name.startswith("gone")], log
-
 
 def main():
     # TCP finds a lost peer in one way while there's data to send, and in another when there's none.
     names = ["gone.busy", "gone.quiet", "here.busy", "here.quiet", *FIRST_READINGS]
-    with tempfile.NamedTemporaryFile("w") as catalog:
-        catalog.writelines(f"{name} 100\n" for name in names)
-        catalog.flush()
-        options = ["--listen", "127.0.0.1:0", "--catalog", catalog.name, "--crew-reserve", "1000"]
-        settings = {**os.environ, "GATEWAY_TOKENS": f"ship:{TOKEN}"}
-        broker = subprocess.Popen(
-            [sys.argv[1], *options], env=settings, stdout=subprocess.PIPE, stderr=subprocess.PIPE
-        )
-        try:
-            check(broker, names)
-        finally:
-            broker.kill()
-            broker.wait()
+    with Broker(names) as broker:
+        # These outlast the broker, since closing one with unread lines would be logged as a loss.
+        scientists = {name: Client(broker) for name in names}
+        check(broker, scientists)
+
+    lost = ["closed 127.0.0.1 lost" for name in names if name.startswith("gone")]
+    assert broker.closings == lost, broker.closings
 
 
 main()

@@ -1,24 +1,15 @@
 #!/usr/bin/env python3
 # The built broker's log names the machine that was cut off. A scene can't show that, since all of
 # its clients are at 127.0.0.1. It also has every line when many send the longest one at once.
-import os
-import signal
-import socket
-import struct
-import subprocess
 from concurrent.futures import ThreadPoolExecutor
 
-TOKEN = "[REDACTED]"
+from harness import TOKEN, Broker, reset
+
 LONGEST_TOKEN = (TOKEN[::-1] * 128)[:4077]
-PORT = int(os.environ["PORT"])
-
-
-def connect(address):
-    return socket.create_connection(("127.0.0.1", PORT), 30, source_address=(address, 0))
 
 
 def refused(address, line):
-    with connect(address) as client:
+    with broker.connect(address) as client:
         client.sendall(line + b"\n")
         return client.makefile("rb").read().decode()
 
@@ -31,37 +22,33 @@ def check_addresses():
 
 # The broker is paused, so that the client has gone by the time its line is read.
 def check_reset():
-    with connect("127.0.0.9") as client:
+    with broker.connect("127.0.0.9") as client:
         client.sendall(b"link\n")
         assert client.recv(100) == b"link down\n"
-        client.setsockopt(socket.SOL_SOCKET, socket.SO_LINGER, struct.pack("ii", 1, 0))
-        broker.send_signal(signal.SIGSTOP)
-        os.waitpid(broker.pid, os.WUNTRACED)
-        client.sendall(b"bye\n")
+        with broker.paused():
+            client.sendall(b"bye\n")
+            reset(client)
 
-    broker.send_signal(signal.SIGCONT)
     return ['closed 127.0.0.9 bad-line "bye"']
 
 
 # The broker is paused, so that it has readings for a scientist by the time they've hung up. Its
 # writes then fail as they do after a reset, but only the one who did reset is logged.
 def check_hang_ups():
-    with connect("127.0.0.1") as gateway:
+    with broker.connect("127.0.0.1") as gateway:
         gateway.sendall(f"gateway {TOKEN} 2000\n".encode())
         assert gateway.recv(100) == b"plan 2000\n"
-        orderly, abrupt = connect("127.0.0.12"), connect("127.0.0.13")
+        orderly, abrupt = broker.connect("127.0.0.12"), broker.connect("127.0.0.13")
         for client in orderly, abrupt:
             client.sendall(b"subscribe depth 1000 1000\n")
             assert client.recv(100) == b"ok\nactive depth 1000\n"
 
-        broker.send_signal(signal.SIGSTOP)
-        os.waitpid(broker.pid, os.WUNTRACED)
-        gateway.sendall(b"".join(b"reading depth %d 1\n" % (i * 1000) for i in range(50)))
-        orderly.sendall(b"link\n" * 5)
-        orderly.close()
-        abrupt.setsockopt(socket.SOL_SOCKET, socket.SO_LINGER, struct.pack("ii", 1, 0))
-        abrupt.close()
-        broker.send_signal(signal.SIGCONT)
+        with broker.paused():
+            gateway.sendall(b"".join(b"reading depth %d 1\n" % (i * 1000) for i in range(50)))
+            orderly.sendall(b"link\n" * 5)
+            orderly.close()
+            reset(abrupt)
+
         assert b"plan 2000\n" in gateway.makefile("rb")
 
     return ["closed 127.0.0.13 lost"]
@@ -80,26 +67,7 @@ def check_longest_lines():
     ]
 
 
-with open("catalog.txt", "w") as catalog:
-    catalog.write("depth 100\n")
-
-with open("log", "w") as log:
-    options = f"--listen 127.0.0.1:{PORT} --catalog catalog.txt --crew-reserve 1000"
-    broker = subprocess.Popen(
-        [os.environ["PROGRAM"], *options.split()],
-        env={"GATEWAY_TOKENS": f"ship:{TOKEN},spare:{LONGEST_TOKEN}"},
-        stdout=subprocess.PIPE,
-        stderr=log,
-    )
-
-try:
-    assert broker.stdout.readline().startswith(b"listening")
+with Broker(tokens=f"ship:{TOKEN},spare:{LONGEST_TOKEN}") as broker:
     expected = check_addresses() + check_reset() + check_hang_ups() + check_longest_lines()
-finally:
-    broker.terminate()
-    broker.wait(10)
 
-with open("log") as log:
-    closings = [line for line in log.read().split("\n") if line.startswith("closed")]
-
-assert sorted(closings) == sorted(expected), closings
+assert sorted(broker.closings) == sorted(expected), broker.closings

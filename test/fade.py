@@ -1,28 +1,34 @@
 #!/usr/bin/env python3
 # A fade is heeded within 2 s while 200 scientists subscribe to 100 measurements each and readings
 # arrive, and no reading that came before it is lost or reordered.
-import os
 import random
 import re
 import selectors
 import socket
-import subprocess
 import time
 
-TOKEN = "0123456789abcdef0123456789abcdef"
-PORT = int(os.environ["PORT"])
+from harness import TOKEN, Broker
+
 READINGS_PER_SECOND = 90
 
-# Each request takes longer than the last, so slow/fade.sh tries a fade near the end.
-FADE_AFTER = int(os.environ.get("FADE_AFTER", 11_000))
+
+class Network:
+    """The connections to one broker."""
+
+    def __init__(self, broker):
+        self.broker, self.selector = broker, selectors.DefaultSelector()
+
+    def listen(self):
+        for key, _ in self.selector.select(0.005):
+            key.data.receive()
 
 
 class Client:
-    def __init__(self):
-        self.socket = socket.create_connection(("127.0.0.1", PORT), 30)
+    def __init__(self, network):
+        self.network, self.socket = network, network.broker.connect()
         self.socket.setsockopt(socket.IPPROTO_TCP, socket.TCP_NODELAY, 1)
         self.partial = b""
-        selector.register(self.socket, selectors.EVENT_READ, self)
+        network.selector.register(self.socket, selectors.EVENT_READ, self)
 
     def send(self, line):
         self.socket.sendall(f"{line}\n".encode())
@@ -35,8 +41,8 @@ class Client:
 
 
 class Gateway(Client):
-    def __init__(self, capacity):
-        super().__init__()
+    def __init__(self, network, capacity):
+        super().__init__(network)
         self.is_signed_in = self.has_empty_plan = False
         self.send(f"gateway {TOKEN} {capacity}")
 
@@ -46,8 +52,8 @@ class Gateway(Client):
 
 
 class Scientist(Client):
-    def __init__(self, requests):
-        super().__init__()
+    def __init__(self, network, requests):
+        super().__init__(network)
         self.unsent, self.accepted, self.suspended, self.readings = requests, 0, set(), []
 
     def subscribe(self, count):
@@ -76,11 +82,6 @@ def draw_requests(rng):
     ]
 
 
-def listen():
-    for key, _ in selector.select(0.005):
-        key.data.receive()
-
-
 def state_fade(gateway):
     gateway.send("capacity 1000")
     return gateway
@@ -88,31 +89,36 @@ def state_fade(gateway):
 
 # Readings that the old gateway sent last may rightly be ignored.
 def take_over_with_fade(gateway):
-    selector.unregister(gateway.socket)
-    return Gateway(1000)
+    gateway.network.selector.unregister(gateway.socket)
+    return Gateway(gateway.network, 1000)
 
 
 # The scientists send `at_once` requests before they wait for an `ok`. The fade comes once `after`
 # of the 20,000 have been accepted, or when `seconds` have passed.
 def check(fade, at_once, after=20_000, seconds=600):
-    gateway = first_gateway = Gateway(10_000)
+    with Broker([f"m{i}" for i in range(1000)]) as broker:
+        fade_in_a_crowd(Network(broker), fade, at_once, after, seconds)
+
+
+def fade_in_a_crowd(network, fade, at_once, after, seconds):
+    gateway = first_gateway = Gateway(network, 10_000)
     while not gateway.is_signed_in:
-        listen()
+        network.listen()
 
     # The first scientist is owed every reading of m0, which is every tenth that's sent.
     rng = random.Random(1)
-    watcher = Scientist(["m0 1000 1000 high", *draw_requests(rng)[1:]])
+    watcher = Scientist(network, ["m0 1000 1000 high", *draw_requests(rng)[1:]])
     watcher.subscribe(1)
     while not watcher.accepted:
-        listen()
+        network.listen()
 
-    scientists = [watcher] + [Scientist(draw_requests(rng)) for _ in range(199)]
+    scientists = [watcher] + [Scientist(network, draw_requests(rng)) for _ in range(199)]
     for each in scientists[1:]:
         each.subscribe(at_once)
 
     started, sent = time.monotonic(), 0
     while sum(s.accepted for s in scientists) < after and time.monotonic() < started + seconds:
-        listen()
+        network.listen()
         while sent < (time.monotonic() - started) * READINGS_PER_SECOND:
             name = rng.randrange(1, 1000) if sent % 10 else 0
             gateway.send(f"reading m{name} {sent * 100} 6490.2")
@@ -121,7 +127,7 @@ def check(fade, at_once, after=20_000, seconds=600):
     faded = time.monotonic()
     gateway = fade(gateway)
     while not (gateway.has_empty_plan and all(each.is_suspended() for each in scientists)):
-        listen()
+        network.listen()
 
     delay = time.monotonic() - faded
     print(f"{fade.__name__}, with {at_once} at once: heeded in {delay:.2f} s")
@@ -130,24 +136,8 @@ def check(fade, at_once, after=20_000, seconds=600):
         assert watcher.readings == list(range(0, sent * 100, 1000))
 
 
-with open("catalog.txt", "w") as catalog:
-    catalog.writelines(f"m{i} 100\n" for i in range(1000))
-
-for case in [
-    dict(fade=state_fade, at_once=1, after=FADE_AFTER),
-    dict(fade=state_fade, at_once=100, seconds=3),
-    dict(fade=take_over_with_fade, at_once=100, seconds=3),
-]:
-    selector = selectors.DefaultSelector()
-    options = f"--listen 127.0.0.1:{PORT} --catalog catalog.txt --crew-reserve 1000"
-    broker = subprocess.Popen(
-        [os.environ["PROGRAM"], *options.split()],
-        env={"GATEWAY_TOKENS": f"ship:{TOKEN}"},
-        stdout=subprocess.PIPE,
-    )
-    try:
-        assert broker.stdout.readline().startswith(b"listening")
-        check(**case)
-    finally:
-        broker.kill()
-        broker.wait()
+# Each request takes longer than the last, so slow/late_fade.py tries a fade near the end.
+if __name__ == "__main__":
+    check(state_fade, at_once=1, after=11_000)
+    check(state_fade, at_once=100, seconds=3)
+    check(take_over_with_fade, at_once=100, seconds=3)

@@ -1,24 +1,22 @@
 #!/usr/bin/env python3
 # How soon a line is refused says nothing about how near it is to a token. For each digit of the
 # token, a stranger who knows the 10 bytes before it times all 16 guesses, and picks the fastest.
-import os
 import random
-import socket
 import statistics
-import subprocess
 import time
+
+from harness import Broker
 
 START = "shinkai6500-"
 TOKEN = START + "9f3c71be04d8a25e6b90c4f7138ad5e2"
 DIGITS = "0123456789abcdef"
-PORT = int(os.environ["PORT"])
 
 # Of the 32 picks, chance gets 2 right on average, and more than this once in 40 million runs.
 MOST_BY_CHANCE = 12
 
 
 def time_to_refuse(guess):
-    with socket.create_connection(("127.0.0.1", PORT), 30) as client:
+    with broker.connect() as client:
         client.sendall(b"link\n")
         assert client.recv(100) == b"link down\n"
         line = guess.encode() + bytes(69) + b"\n"
@@ -37,23 +35,7 @@ def pick_digit(known):
     return min(DIGITS, key=lambda digit: statistics.median(times[digit]))
 
 
-with open("catalog.txt", "w") as catalog:
-    catalog.write("depth 100\n")
-
-with open("log", "w") as log:
-    options = f"--listen 127.0.0.1:{PORT} --catalog catalog.txt --crew-reserve 1000"
-    broker = subprocess.Popen(
-        [os.environ["PROGRAM"], *options.split()],
-        env={"GATEWAY_TOKENS": f"ship:{TOKEN}"},
-        stdout=subprocess.PIPE,
-        stderr=log,
-    )
-
-try:
-    assert broker.stdout.readline().startswith(b"listening")
+with Broker(tokens=f"ship:{TOKEN}") as broker:
     places = range(len(START), len(TOKEN))
     right = sum(pick_digit(TOKEN[at - 10 : at]) == TOKEN[at] for at in places)
     assert right <= MOST_BY_CHANCE, f"timing found {right} of the 32 digits"
-finally:
-    broker.terminate()
-    broker.wait(10)
