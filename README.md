@@ -1,48 +1,89 @@
 # Thin Link Subscription Merger
 
-A broker for a submersible's acoustic link. Scientists subscribe to measurements over TCP. The broker
-merges their requests into one plan that the link can afford, sends it to the link gateway, and thins
-the readings that come back for each scientist. It keeps nothing on disk.
+A deep-sea submersible reaches its support ship through an acoustic link that carries very little.
+This program is a broker that shares that link among the scientists on the ship. They connect over
+TCP and subscribe to measurements, each with a desired interval and a slowest acceptable one. The
+broker merges their requests into one plan that the link can afford, and sends it to the *gateway*,
+which is the program that runs the ship's end of the link. It then thins the readings that come back
+for each scientist, and tells anyone whose request can't be met. It keeps nothing on disk.
 
-## Running it
+## Trying it
 
-The catalog lists each measurement, and the bits that one reading takes on the link.
-`--crew-reserve` is the bits per second that the plan has to leave for the crew.
+You need `stet` and `bash`. Run this in the project's top folder, to build the broker and start it.
+It prints `listening on 127.0.0.1:9000`, and runs until you press Ctrl-C.
 
-    stet build
-    printf 'depth 100\ntemp 100\nsonar 1000\n' >catalog.txt
+```sh
+stet build
+printf 'depth 100\ntemp 100\nsonar 1000\n' >catalog.txt
+export GATEWAY_TOKENS=ship:only-for-this-example
+tmp/main --listen 127.0.0.1:9000 --catalog catalog.txt --crew-reserve 1000
+```
+
+A client opens a TCP connection to that address, and sends and reads lines of text. Paste this into a
+second terminal. It connects three times, as the gateway (`link`) and as two scientists, Ann and Bo.
+
+```sh
+bash <<'END'
+broker=/dev/tcp/127.0.0.1/9000 link=3 ann=4 bo=5
+exec 3<>$broker 4<>$broker 5<>$broker
+say() { echo "$1 > $2"; echo "$2" >&"${!1}"; }
+hear() { for who; do read -r line <&"${!who}"; echo "$who < $line"; done; }
+
+say link 'gateway only-for-this-example 1200'; hear link
+say ann 'subscribe depth 1000 4000 high';      hear ann ann link
+say bo 'subscribe temp 1000 2000 low';         hear bo bo link
+say link 'reading depth 52000 6490.2';         hear ann
+say link 'capacity 1150';                      hear link bo
+say link 'capacity 1050';                      hear link ann bo
+END
+```
+
+It prints these lines, where `>` marks one that's sent to the broker and `<` one that comes from it.
+
+```text
+link > gateway only-for-this-example 1200
+link < plan 1200
+ann > subscribe depth 1000 4000 high
+ann < ok
+ann < active depth 1000
+link < plan 1200 depth=1000
+bo > subscribe temp 1000 2000 low
+bo < ok
+bo < active temp 1000
+link < plan 1200 depth=1000 temp=1000
+link > reading depth 52000 6490.2
+ann < reading depth 52000 6490.2
+link > capacity 1150
+link < plan 1150 depth=1000 temp=2000
+bo < active temp 2000
+link > capacity 1050
+link < plan 1050 depth=2000
+ann < active depth 2000
+bo < suspended temp no-room
+```
+
+At first the link carries 1200 bits per second, of which the crew keeps 1000. That leaves room for
+depth and temp once a second each. As the link fades, Bo's less important request is slowed and then
+suspended. To type lines yourself, use any plain TCP client, such as `nc 127.0.0.1 9000`.
+
+## Running it on a ship
+
+`--listen` is the address that scientists and the gateway connect to. `--catalog` names a file that
+lists each measurement, and the bits that one reading takes on the link. `--crew-reserve` is the bits
+per second that the plan has to leave for the crew.
+
+The gateway signs in with a token from GATEWAY_TOKENS. Don't use the example's, but make a random
+one, as this does, and give the gateway the part after the colon.
+
     export GATEWAY_TOKENS=ship:$(od -An -N16 -tx1 /dev/urandom | tr -d ' ')
-    tmp/main --listen 127.0.0.1:9000 --catalog catalog.txt --crew-reserve 1000
+    echo "$GATEWAY_TOKENS"
 
-GATEWAY_TOKENS needs at least one token, and each has to be 16 to 4,077 bytes of printable ASCII, with
-no spaces. Make them random, as above. Write `name:token` pairs separated by commas, or JSON such as
-`{"token":"name"}`, where a token can also have commas and double quotes. If any token breaks the rule
-or is repeated, the broker exits with code 2 before it listens. Its message shows no token or name.
+There has to be at least one token, and each has to be 16 to 4,077 bytes of printable ASCII, with no
+spaces. Write `name:token` pairs separated by commas, or JSON such as `{"token":"name"}`, where a
+token can also have commas and double quotes. If any token breaks the rule or is repeated, the broker
+exits with code 2 before it listens. Its message shows no token or name.
 
-Scientists don't sign in and nothing is encrypted, so keep it on the ship's own network.
-
-Here is a session on three connections. `>` is sent to the broker, `<` comes from it, and TOKEN is
-the part of GATEWAY_TOKENS after the colon.
-
-    link > gateway TOKEN 1200
-    link < plan 1200
-    ann  > subscribe depth 1000 4000 high
-    ann  < ok
-    ann  < active depth 1000
-    link < plan 1200 depth=1000
-    bo   > subscribe temp 1000 2000 low
-    bo   < ok
-    bo   < active temp 1000
-    link < plan 1200 depth=1000 temp=1000
-    link > reading depth 52000 6490.2
-    ann  < reading depth 52000 6490.2
-    link > capacity 1150
-    link < plan 1150 depth=1000 temp=2000
-    bo   < active temp 2000
-    link > capacity 1050
-    link < plan 1050 depth=2000
-    ann  < active depth 2000
-    bo   < suspended temp no-room
+Scientists don't sign in and nothing is encrypted, so keep the broker on the ship's own network.
 
 ## Holding the plan steady
 
@@ -76,8 +117,12 @@ still, it's all in use within twice SECONDS, which is ten minutes by default.
 
 ## The protocol
 
-Lines are printable ASCII. Intervals are in milliseconds, from 1 to a day. Capacities are in bits per
-second, from 0 to a billion, and include the crew's share.
+The broker's lines are printable ASCII, with one space between words. A client's may also have tabs.
+It can put any run of spaces and tabs between or around its words, and leading zeros on a number. Any
+other byte before the line's ending gets `error bad-line`.
+
+Intervals are in milliseconds, from 1 to a day. Capacities are in bits per second, from 0 to a
+billion, and include the crew's share.
 
 The broker's lines can be much longer than those it accepts, since two of them grow with the catalog.
 These sizes leave out the line's ending, which is LF. A client may also use CR LF.
@@ -100,13 +145,13 @@ These sizes leave out the line's ending, which is LF. A client may also use CR L
 |-|-|
 | `active NAME INTERVAL` | Readings now come at this interval. |
 | `suspended NAME no-room` or `no-link` | SLOWEST can't be met. The subscription resumes by itself when it can. |
-| `reading NAME TIME VALUE` | A reading, as the gateway gave it. |
+| `reading NAME TIME VALUE` | A reading. VALUE is just as the gateway gave it, but the spacing is the broker's, and TIME has no leading zeros. |
 
 | The gateway sends | Meaning |
 |-|-|
 | `gateway TOKEN CAPACITY` | Its first line. It replaces any earlier gateway. |
 | `capacity CAPACITY` | The link's capacity now. A gateway that's silent for a minute is dropped, so repeat this when there are no readings. |
-| `reading NAME TIME VALUE` | TIME is when it was taken, in milliseconds on the submersible's clock. VALUE is one word. |
+| `reading NAME TIME VALUE` | TIME is when it was taken, in milliseconds on the submersible's clock, from 0 to 2^56. VALUE is one word. |
 
 The gateway is sent `plan CAPACITY NAME=INTERVAL …` whenever it states a capacity or the plan changes.
 CAPACITY is the stated capacity, and each plan replaces the last. The gateway should ignore one that
