@@ -247,14 +247,11 @@ it drops lines, and later says how many.
    goes on from the earlier time. If the clock is set back and no such reading comes for a scientist,
    their wait can be longer by as much as the clock moved.
 
-## What's proved, and what's only tested
+## What's proved
 
-Proved, for any catalog, capacity and subscriptions. "Affordable" goes by the working capacity, and
-counts each measurement's cost rounded up to a millionth of a bit per second.
-
-The proofs are about what the broker decides. It's only tested that each option, command and closed
-connection leads to the right change, and that the right lines are then written, queued and sent.
-Nothing is proved about how soon that happens.
+`stet prove` proves everything in this list, for any catalog, capacity and subscriptions. The proofs
+are about what the broker decides, and not about how soon it happens or what's then written to a
+socket. "Affordable" goes by the working capacity, with each measurement's cost rounded up as above.
 
 - **Capacity.** Each plan fits in the last capacity that the broker has read, less the crew's reserve.
   That holds over any length of time, counting one reading for each whole interval. If the reserve
@@ -267,15 +264,13 @@ Nothing is proved about how soon that happens.
   Given when each capacity was stated and the time now, it starts, falls, jumps and settles as above.
   So only a jump raises it within SECONDS of its last change, counting a settling from when it was
   due, and it equals a stated capacity that has stood still for twice SECONDS. Subscribing,
-  unsubscribing and leaving don't move it or its wait. Reading the clock, running the timer on time,
-  and carrying on after a takeover are only tested.
+  unsubscribing and leaving don't move it or its wait.
 - **Merging.** A measurement has one name and one place in the plan. It's only sent for a request
   that's served, and no faster than that request desires.
 - **Suspension.** A request is only suspended if no affordable plan could serve it without suspending
   one that's more important, or as important and older.
 - **Slowing.** The plan is only slower than a served request desires if no affordable plan could
-  speed it up without suspending someone, or slowing a request that's at least as important. How
-  equals share the slowing is only tested.
+  speed it up without suspending someone, or slowing a request that's at least as important.
 - **Subscriptions.** The plan is always the planner's answer for the current subscriptions and
   working capacity. Subscribing adds or replaces just that request, unsubscribing removes just that
   one, and a scientist who leaves has none left.
@@ -284,54 +279,67 @@ Nothing is proved about how soon that happens.
   thinning aims for, which is no slower than that. Each change makes a notice for each new or changed
   status, and for no other.
 - **Readings.** A reading that the broker accepts is addressed to each scientist who's `active` for
-  it, unless thinning holds it back, and to nobody else. It's only held back if it's no earlier than
-  the last that was sent or held back for them, and the plan's next one is due within their slowest
-  interval. Punctual readings are passed on at exactly the interval that they were told. A held reading
-  is only released to the scientist it was held for, while they're `active`. Accepting every valid
-  reading, remembering the last and the held ones and their times, and releasing one in time are only
-  tested.
+  it, unless thinning holds it back, and to nobody else. Going by the times that thinning remembers,
+  it's only held back if it's no earlier than the last that was sent or held back for them, and the
+  plan's next one is due within their slowest interval. Punctual readings are passed on at exactly the
+  interval that they were told. A held reading is only released to the scientist it was held for,
+  while they're `active`.
 - **The gateway.** A connection only becomes the gateway after the token check has passed, and only
   the code for a gateway's connection states the capacity or supplies readings. A capacity, a
-  reading or a disconnection under any id but the current gateway's changes nothing. The token check
-  itself, and that each connection uses its own id, are only tested.
+  reading or a disconnection under any id but the current gateway's changes nothing.
 - **Lines.** `plan` and `measurements` lines are never longer than the table above says. A token
   that the broker's rule allows fits in a sign-in line, with any capacity.
 - **The log.** The quote in a `closed` line is printable ASCII, whatever the client sent. A
-  connection that's closed with an error is reported to the log once. That isn't proved for `idle`
-  and `line-too-long`, which are tested, or for a `full` that's due to the machine's own limit on
-  connections, which has no test. A scientist's connection that breaks is reported once too, unless
-  they're found to have hung up. Finding that, what the line says, and which lines are hidden are only
-  tested.
+  connection that's closed with an error is reported to the log once, except perhaps for `idle`,
+  `line-too-long`, and a `full` that's due to the machine's own limit on connections. A scientist's
+  connection that breaks is reported once too, unless they're found to have hung up.
 
 The proofs say nothing about a call that panics or never ends. Indexes and sums that aren't proved
 safe are checked at run time, as is a lookup of a scientist by their id. A failed check undoes that
 change and closes the connection that asked for it. If the timer asked, it's logged and tried again a
 second later.
 
-Also only tested:
+## What's only tested
 
-- The whole plan, against a slow model, with up to 40 measurements of any size and interval.
-- Every line that each client is sent, against a model of the broker, over drawn runs of
-  subscriptions, readings, departures, settlings, and lost and replaced gateways.
-- That if the submersible follows each plan by the timer rule and the link loses nothing, nobody who's
-  active waits longer than their slowest interval for a reading, however the plan changes. The wait
-  counts from their last reading, or from when they became active or asked for a shorter slowest
-  interval, if that's later. That holds too when its clock is set back to before its last reading.
-  But for someone who was suspended then, the wait may count from the first reading after they resume.
-- Reading the catalog and the commands, and the limits on scientists and subscriptions.
-- That the broker only starts if all of its tokens meet the rule, and that each of them then signs in.
-- That replies and the log are the same however near a wrong guess is to a token, that timing
-  `error bad-line` finds no digit of one, and the limit on guessing. After it starts, the broker only
+Nothing in this list is proved. `stet test --scripts` runs the tests, apart from the scripts in slow/,
+which take real time. To run one of those, use `stet build` and then, say, `slow/vanish.py tmp/main`.
+
+- **From the wire and back.** Tests check that the catalog and the commands are read rightly, that each
+  option, command and closed connection leads to the right change, and that the right lines are then
+  written, queued and sent. They compare every line that each client is sent with a model of the
+  broker, over drawn runs of subscriptions, readings, departures, settlings, and lost and replaced
+  gateways.
+- **The whole plan.** It's compared with a slow model, with up to 40 measurements of any size and
+  interval. That covers how equals share the slowing.
+- **The working capacity.** Tests check that the broker reads the clock, runs its timer on time, and
+  carries on after a takeover.
+- **Readings.** Tests check that every valid reading is accepted, that thinning keeps its times and its
+  held reading through other changes, and that it releases or drops that reading when it should.
+- **The longest wait.** If the submersible follows each plan by the timer rule and the link loses
+  nothing, nobody who's active waits longer than their slowest interval for a reading, however the plan
+  changes. The wait counts from their last reading, or from when they became active or asked for a
+  shorter slowest interval, if that's later. That holds too when its clock is set back to before its
+  last reading. But for someone who was suspended then, the wait may count from the first reading after
+  they resume.
+- **Tokens.** The broker only starts if all of its tokens meet the rule. Each of them then signs in,
+  nothing else does, and each gateway's connection uses its own id.
+- **Guessing.** Replies and the log are the same however near a wrong guess is to a token, timing
+  `error bad-line` finds no digit of one, and guesses are limited. After it starts, the broker only
   compares a guess with a token by its SHA-256 hash.
-- Takeovers, timeouts, races between clients, and that a scientist who stops reading holds up nobody
-  and loses their share of the link.
-- The largest sizes: 1000 measurements, and 200 scientists with 100 subscriptions each. There a fade
-  gets its plan and its suspensions within 2 s, while everyone is subscribing and 90 readings a second
-  arrive, and no reading is lost or reordered. It usually takes under half a second. The gateway's lines
-  are handled in order, so a backlog ahead of the fade adds about a second for each 7,000 readings.
-  `stet test` has the fade come halfway through, and `slow/late_fade.py tmp/main` has it come at the end.
-- That a scientist whose machine vanishes loses their share within two minutes, and a silent one
+- **The log.** Tests check what a `closed` line says, which lines are hidden, that `idle` and
+  `line-too-long` are logged once, and that a hang-up is told apart from a broken connection.
+- **Connections.** Tests cover takeovers, timeouts, races between clients, and the limits on scientists
+  and subscriptions. A scientist who stops reading holds up nobody, and loses their share of the link.
+- **The largest sizes.** These are 1000 measurements, and 200 scientists with 100 subscriptions each.
+  There a fade gets its plan and its suspensions within 2 s, while everyone is subscribing and 90
+  readings a second arrive, and no reading is lost or reordered. It usually takes under half a second.
+  The gateway's lines are handled in order, so a backlog ahead of the fade adds about a second for each
+  7,000 readings. test/fade.py has the fade come halfway through, and slow/late_fade.py at the end.
+- **A machine that vanishes.** Its scientist loses their share within two minutes, and a silent one
   keeps theirs. `stet test` checks that with a model of TCP's timers, which it gives the options that
-  the broker set. To try the real timers, run `slow/vanish.py tmp/main` after `stet build`.
-- That a scientist who reads 10 KB a second gets all of a backlog, and one who's cut off is logged. That
-  takes real timers, so run `slow/backlog.py tmp/main`.
+  the broker set, and slow/vanish.py tries the real timers.
+- **Catching up.** A scientist who reads 10 KB a second gets all of a backlog, and one who's cut off is
+  logged. Only slow/backlog.py checks that, since it takes real timers.
+
+One case is neither proved nor tested: that the log has a `full` that's due to the machine's own limit
+on connections.
