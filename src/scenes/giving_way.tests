@@ -72,7 +72,7 @@ test "commands don't give way to a gateway that was closed with lines waiting" {
   })
 }
 
-test "a scientist whose command is giving way is still sent a backlog that would overflow their outbox" {
+test "a scientist who's giving way is still sent a backlog that would overflow their outbox" {
   lines = large_readings(200)
   with_broker(_ => {
     _ = connect_gateway(2000)

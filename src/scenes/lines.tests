@@ -62,7 +62,7 @@ test "the first mistake in a command is the one that's named, and it isn't logge
   })
 }
 
-test "spaces, tabs and leading zeros are allowed, and only a reading's value is passed on as given" {
+test "spaces, tabs and leading zeros are allowed, and only a value is passed on as given" {
   with_broker(_ => {
     _ = connect_gateway(1200)
     expect send("ann", "  subscribe\tdepth  01000\t04000 \n") == "ok\nactive depth 1000\n"
